@@ -76,3 +76,18 @@ pub fn Leg.point_at(self, time: Fraction) -> Point {
     y: Fraction(@source.y * time.bottom + @heading.y * time.top, time.bottom),
   }
 }
+
+// Returns the time at which the leg comes nearest to a spot.
+pub fn Leg.nearest_time(self, spot: Spot) -> Fraction {
+  along = (spot.x - @source.x) * @heading.x + (spot.y - @source.y) * @heading.y
+  foot = Fraction(along, @heading.x * @heading.x + @heading.y * @heading.y)
+  if foot.is_below(@start) { @start } else if @end.is_below(foot) { @end } else { foot }
+}
+
+// Returns the square of the least distance from the leg to a spot.
+pub fn Leg.gap_squared(self, spot: Spot) -> Fraction {
+  time = @nearest_time(spot)
+  x = (@source.x - spot.x) * time.bottom + @heading.x * time.top
+  y = (@source.y - spot.y) * time.bottom + @heading.y * time.top
+  Fraction(x * x + y * y, time.bottom * time.bottom)
+}

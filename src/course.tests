@@ -62,3 +62,10 @@ test "a course matches a shot that's rolled step by step" (
     expect yard.image(leg.source, leg.tile) == shooter and yard.image(ahead, leg.tile) == aim
   }
 }
+
+test "the gap to a spot is square to the leg, or else to its nearer end" {
+  leg = plot(small, Spot { x: 2, y: 4 }, Spot { x: 5, y: 8 }, 0)[0]
+  expect leg.gap_squared(Spot { x: 4, y: 6 }).mixed_number() == "4/25"
+  expect leg.gap_squared(Spot { x: 1, y: 2 }).mixed_number() == "5"
+  expect leg.gap_squared(Spot { x: 10, y: 8 }).mixed_number() == "25"
+}

@@ -1,0 +1,98 @@
+// What becomes of a shot among the marbles, and whether a pupil could tell with a pencil and ruler.
+
+import ./course { Leg }
+import ./fraction { Fraction }
+import ./yard { Spot, Yard }
+
+// A marble's radius is 1/2 of a square. A shot has to pass 1/4 of a square inside or outside its
+// edge, and 1/2 of a square from a corner. These are the squares of the distances that follow.
+const plain_hit = Fraction(1, 16)
+const plain_miss = Fraction(9, 16)
+const corner_room = Fraction(1, 4)
+
+// A slip of the pencil at the aim grows with the length of the shot. At ten times the distance to
+// the aim, a slip of 1/4 mm has used up the margin of 1/4 of a square.
+const longest_time = Fraction(10)
+
+pub data Scene { yard: Yard, shooter: Spot, target: Spot, blockers: List<Spot>, bounces: Size }
+
+pub type Ending =
+  | scored         // It reached the target after the stated number of bounces.
+  | blocked(Spot)  // It was stopped by this blocker.
+  | too_soon       // It reached the target after fewer bounces.
+  | missed         // It reached the wall after its last bounce.
+  | unfair(Flaw)   // It can't be offered to a pupil.
+
+pub type Flaw = near_corner | too_long | too_close
+
+// The legs go as far as the one on which the shot ends.
+pub data Shot { aim: Spot, legs: List<Leg>, ending: Ending }
+
+pub type Pass = hit | miss | too_close
+
+pub fn pass(leg: Leg, marble: Spot) -> Pass {
+  gap = leg.gap_squared(marble)
+  if not plain_hit.is_below(gap) {
+    :hit
+  } else if not gap.is_below(plain_miss) {
+    :miss
+  } else {
+    :too_close
+  }
+}
+
+fn clears_corners(yard: Yard, leg: Leg) -> Bool {
+  yard.corners().all(corner => not leg.gap_squared(corner).is_below(corner_room))
+}
+
+pub fn follow(scene: Scene, aim: Spot) -> Shot {
+  require scene.yard.is_inside(scene.shooter), course.is_slanted(scene.shooter, aim)
+
+  // These look at the whole course, since a pupil may rule it all before looking at the marbles.
+  legs = course.plot(scene.yard, scene.shooter, aim, scene.bounces)
+  if not legs.all(leg => clears_corners(scene.yard, leg)) {
+    return Shot { aim, legs, ending: :unfair(:near_corner) }
+  }
+
+  if longest_time.is_below(legs[scene.bounces].end) {
+    return Shot { aim, legs, ending: :unfair(:too_long) }
+  }
+
+  for bounces, leg in legs {
+    if ending_on(scene, leg, bounces) is some(ending) {
+      return Shot { aim, legs: copy legs[..bounces + 1], ending }
+    }
+  }
+
+  Shot { aim, legs, ending: :missed }
+}
+
+// Returns none if the leg plainly misses every marble.
+fn ending_on(scene: Scene, leg: Leg, bounces: Size) -> Ending? {
+  at_target = pass(leg, scene.target)
+  if at_target is :too_close or scene.blockers.any(blocker => pass(leg, blocker) is :too_close) {
+    return :unfair(:too_close)
+  }
+
+  if first_hit(leg, scene.blockers) is some(blocker) {
+    if at_target is :miss or not is_sooner(leg, scene.target, blocker) { return :blocked(blocker) }
+  }
+
+  if at_target is :miss { none } else if bounces == scene.bounces { :scored } else { :too_soon }
+}
+
+fn first_hit(leg: Leg, marbles: [Spot]) -> Spot? {
+  var first: Spot? = none
+  for marble in marbles {
+    if pass(leg, marble) is not :hit { continue }
+    if first is some(earlier) and not is_sooner(leg, marble, earlier) { continue }
+    first = marble
+  }
+
+  first
+}
+
+// Marbles don't overlap, so of two that a leg hits, it touches first the one that it passes first.
+fn is_sooner(leg: Leg, marble: Spot, other: Spot) -> Bool {
+  leg.nearest_time(marble).is_below(leg.nearest_time(other))
+}
