@@ -1,0 +1,29 @@
+fn made(recipe: Recipe) -> Puzzle { make(recipe) else panic("no puzzle for {recipe}") }
+
+fn usual(seed: u64) -> Recipe {
+  Recipe { yard: Yard { width: 12, height: 10 }, bounces: 2, aims: 5, seed }
+}
+
+test "every recipe gets the puzzle that it asks for" (recipe: Recipe) {
+  set_time_limit(120s)
+  result = made(recipe)
+  expect result.scene.yard == recipe.yard and result.shots.size == recipe.aims
+  expect result.shots[result.answer].legs.size == recipe.bounces + 1
+}
+
+test "the most crowded recipe works" {
+  recipe = Recipe { yard: Yard { width: 8, height: 8 }, bounces: 5, aims: 8, seed: u64(each(0..5)) }
+  expect made(recipe).shots.size == 8
+}
+
+test "a seed repeats its puzzle, and another seed makes another" {
+  expect made(usual(1)) == made(usual(1))
+  expect made(usual(1)).scene != made(usual(2)).scene
+}
+
+test "no letter is a good guess" {
+  set_time_limit(120s)
+  var wins = [0; 5]
+  for seed in 0..200 { wins[made(usual(u64(seed))).answer] += 1 }
+  expect wins.all(count => 25 <= count <= 55)
+}
