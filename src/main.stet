@@ -1,11 +1,14 @@
 import cli
 import io
+import ./key
 import ./maker { AimCount, Bounces, Recipe }
 import ./sheet
 import ./yard { Side, Yard }
 
-// Makes a marble-shooting puzzle as an SVG page.
+// Makes a marble-shooting puzzle as an SVG page, and its answer key as another.
 data Options {
+  out: cli.File?,        // save the puzzle here, and don't print it
+  key: cli.File?,        // save the answer key here
   seed: u64?,            // make this puzzle again, and not a new one
   bounces: Bounces = 2,  // how many walls the shot bounces off
   aims: AimCount = 5,    // how many aims to choose from
@@ -31,7 +34,22 @@ fn main() -> u8 {
     else return io.report(1, "bank-shot: seed {recipe.seed} found no fair layout, so try another")
 
   page = sheet.draw(recipe, made.scene, made.shots.map(each => each.aim))
-  io.with_stdout(add => add(page)) catch e { return io.report(3, "bank-shot: {e}") }
+  io.save_or_print(options.out?.path(), add => add(page)) catch e {
+    return io.report(3, "bank-shot: can't write the puzzle: {e}")
+  }
+
+  key_file = options.key else return 0
+
+  // This comes after the puzzle is saved, since two names can only be compared once there's a file.
+  {
+    if options.out is some(out) and io.is_same_file(out.path(), key_file.path()) {
+      return io.report(2, "bank-shot: --out and --key are the same file, so the key wasn't saved")
+    }
+
+    io.save_or_print(key_file.path(), add => add(key.draw(recipe, made)))
+  } catch e {
+    return io.report(3, "bank-shot: can't write the key: {e}")
+  }
 
   0
 }

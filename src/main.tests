@@ -1,4 +1,4 @@
-import server/scenarios { run_command }
+import server/scenarios { CommandResult, read_file, run_command }
 
 fn with_tool(scene: fn()) { scenarios.run(main, autostart: false, scene) }
 
@@ -30,5 +30,39 @@ test "a number that's out of range is refused" with scenarios {
       run = run_command(option)
       expect run.exit_code == 2 and run.stdout == "" and run.stderr.contains(option.cut(' ').0)
     }
+  })
+}
+
+test "it saves the puzzle and its key, and asking for a key doesn't change the puzzle"
+    with scenarios {
+  with_tool(() => {
+    page = run_command("--seed 7").stdout
+    expect run_command("--seed 7 --out p.svg --key k.svg") == CommandResult {}
+    expect read_file("p.svg") == page
+    expect (read_file("k.svg") else "").contains("Bank Shot key: aim ")
+    expect run_command("--seed 7 --key again.svg") == CommandResult { stdout: page }
+    expect read_file("again.svg") == read_file("k.svg")
+  })
+}
+
+test "the key never takes the puzzle's place" with scenarios {
+  with_tool(() => {
+    expect run_command("--seed 7 --out p.svg --key ./p.svg") == CommandResult {
+      exit_code: 2,
+      stderr: "bank-shot: --out and --key are the same file, so the key wasn't saved\n",
+    }
+
+    expect read_file("p.svg") == run_command("--seed 7").stdout
+  })
+}
+
+test "a page that can't be saved is reported" with scenarios {
+  with_tool(() => {
+    lost_puzzle = run_command("--out nowhere/p.svg --key k.svg")
+    expect lost_puzzle.exit_code == 3 and lost_puzzle.stderr.contains("can't write the puzzle")
+    expect read_file("k.svg") is none
+
+    lost_key = run_command("--out p.svg --key nowhere/k.svg")
+    expect lost_key.exit_code == 3 and lost_key.stderr.contains("can't write the key")
   })
 }
