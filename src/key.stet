@@ -55,6 +55,8 @@ pub fn draw(recipe: Recipe, solved: Puzzle) -> Text {
       answer,
       letter,
     ),
+    svg.text(Place { x: 12.0, y: 142.0 }, "Why the other aims fail", caption),
+    wrong_aims(Frame { top_left: Place { x: 12.0, y: 146.0 }, width: 110.0, height: 52.0 }, solved),
     scenery.footer(Place { x: 12.0, y: 202.0 }, recipe),
   ])
 }
@@ -222,5 +224,38 @@ fn mirrored_yard(view: View, scene: Scene, tile: Tile) -> Html {
       scene.blockers.map(spot => scenery.blocker(view.spot(yard.image(spot, tile)), view.square))
     ),
     scenery.target(view.spot(yard.image(scene.target, tile)), view.square),
+  ])
+}
+
+// Draws a small yard for each wrong aim, in one row or two.
+fn wrong_aims(frame: Frame, solved: Puzzle) -> Html {
+  count = solved.shots.size - 1
+  rows = if count <= 3 { 1 } else { 2 }
+  columns = count.ceil_div(rows)
+  (width, height) = (frame.width / F64(max(columns, 3)), min(frame.height / F64(rows), 36.0))
+  var pictures = List<Html>()
+  for position, wrong in solved.shots {
+    if position == solved.answer { continue }
+    (column, row) = (pictures.size % columns, pictures.size / columns)
+    top_left = frame.top_left.moved(width * F64(column), height * F64(row))
+    cell = Frame { top_left, width: width - 3.0, height: height - 6.5 }
+    pictures.push(wrong_aim(cell, solved.scene, wrong, scenery.letter(position)))
+  }
+
+  Html.join(pictures)
+}
+
+// The caption goes just below the frame.
+fn wrong_aim(frame: Frame, scene: Scene, wrong: Shot, letter: Str) -> Html {
+  :blocked(blocker) = wrong.ending else panic("a puzzle's wrong aims are all blocked")
+  view = frame.fit(scene.yard.width, scene.yard.height)
+  bounces = (wrong.legs.size - 1).with_noun("bounce", "bounces")
+  below = view.at(F64(scene.yard.width) / 2.0, 0.0).moved(0.0, 3.6)
+  svg.group("wrong", [
+    scenery.walled_floor(view, scene.yard),
+    scenery.pieces(view, scene),
+    path(bouncing_places(view, scene.shooter, wrong, blocker), 0.3),
+    svg.circle(view.spot(blocker), view.square * 0.85, "none", Pen { color: svg.ink, width: 0.25 }),
+    svg.text(below, "{letter}: {bounces}, blocked", Font { size: 2.4, anchor: :middle }),
   ])
 }

@@ -20,16 +20,22 @@ test "the key names the answer, and says where it bounces" {
   expect page.contains(">Bounce 1 (aim B): bottom wall, 6 squares from the left<")
 }
 
+test "the key says what becomes of the wrong aim, and of no other" {
+  page = worked_example()
+  expect page.contains(">A: 1 bounce, blocked<") and page.count("blocked") == 1
+}
+
 test "a bounce between grid lines is given exactly" {
   legs = course.plot(Yard { width: 10, height: 8 }, Spot { x: 2, y: 3 }, Spot { x: 5, y: 8 }, 2)
   expect describe_bounce(legs[1]) == "bottom wall, 9 4/5 squares from the left"
   expect describe_bounce(legs[2]) == "right wall, 1/3 square from the bottom"
 }
 
-test "there's a copy of the yard for each leg" (recipe: Recipe) {
+test "there's a copy of the yard for each leg, and a picture for each wrong aim" (recipe: Recipe) {
   set_time_limit(120s)
   page = draw(recipe, maker.make(recipe) else panic("no puzzle"))
   expect page.count("class='copy'") == recipe.bounces + 1
+  expect page.count("class='wrong'") == recipe.aims - 1
 }
 
 test "labels keep off each other" {
