@@ -1,0 +1,197 @@
+#!/usr/bin/env python3
+"""Solves printed puzzles from the picture alone, as a pupil would, and marks each one's key."""
+
+import itertools
+import math
+import os
+import re
+import subprocess
+import xml.etree.ElementTree as ElementTree
+from fractions import Fraction
+
+SVG = "{http://www.w3.org/2000/svg}"
+SQUARE_MM = 10
+RADIUS = Fraction(1, 2)
+MARGIN = Fraction(1, 4)
+
+
+def groups(node, name):
+    return [group for group in node.iter(SVG + "g") if group.get("class") == name]
+
+
+def numbers(node, *names):
+    return [Fraction(node.get(name)) for name in names]
+
+
+def texts(node):
+    return [text.text for text in node.iter(SVG + "text")]
+
+
+class Picture:
+    """Measures a drawing in squares, from the bottom left corner of the yard that `floor` shows."""
+
+    def __init__(self, node, floor, square):
+        left, top, width, height = numbers(floor, "x", "y", "width", "height")
+        self.node, self.square, self.origin = node, square, (left, top + height)
+        self.size = (width / square, height / square)
+
+    def point(self, x, y):
+        return ((x - self.origin[0]) / self.square, (self.origin[1] - y) / self.square)
+
+    def center(self, group):
+        return self.point(*numbers(group.find(SVG + "circle"), "cx", "cy"))
+
+    def centers(self, name):
+        return [self.center(group) for group in groups(self.node, name)]
+
+    def path(self):
+        [path] = groups(self.node, "path")
+        return [
+            self.point(*numbers(line, x, y)) for line in path for x, y in (("x1", "y1"), ("x2", "y2"))
+        ]
+
+
+def roll(size, start, aim, bounces):
+    """Returns the start of a shot, and each point at which it meets a wall."""
+    points, step = [start], [aim[0] - start[0], aim[1] - start[1]]
+    for _ in range(bounces + 1):
+        here = points[-1]
+        time, axis = min((((size[i] if step[i] > 0 else 0) - here[i]) / step[i], i) for i in (0, 1))
+        points.append((here[0] + step[0] * time, here[1] + step[1] * time))
+        step[axis] = -step[axis]
+    return points
+
+
+def approach(start, end, spot):
+    """Returns the point of a leg that's nearest to a spot, and the square of its distance."""
+    dx, dy = end[0] - start[0], end[1] - start[1]
+    part = ((spot[0] - start[0]) * dx + (spot[1] - start[1]) * dy) / (dx * dx + dy * dy)
+    part = min(max(part, 0), 1)
+    x, y = start[0] + part * dx, start[1] + part * dy
+    return (x, y), (x - spot[0]) ** 2 + (y - spot[1]) ** 2
+
+
+def first_marble(points, marbles):
+    """Returns the marble that a shot touches first, and the path into it."""
+    for leg, (start, end) in enumerate(zip(points, points[1:])):
+        hits = []
+        for marble in marbles:
+            nearest, gap = approach(start, end, marble)
+            assert not (RADIUS - MARGIN) ** 2 < gap < (RADIUS + MARGIN) ** 2, "too close to judge"
+            if gap < RADIUS**2:
+                touch = math.dist(start, nearest) - math.sqrt(RADIUS**2 - gap)
+                hits.append((touch, marble, points[: leg + 1] + [nearest]))
+        if hits:
+            return min(hits)[1:]
+    return None, points
+
+
+def expect_near(drawn, exact):
+    assert len(drawn) == len(exact), (drawn, exact)
+    assert all(math.dist(a, b) < 0.05 for a, b in zip(drawn, exact)), (drawn, exact)
+
+
+def expect_path(picture, points):
+    expect_near(picture.path(), [end for leg in zip(points, points[1:]) for end in leg])
+
+
+class Solution:
+    def __init__(self, sheet):
+        assert sheet.get("width") == "210mm" and sheet.get("viewBox") == "0 0 210 297"
+        assert not groups(sheet, "path"), "the sheet shows a path"
+        [yard] = groups(sheet, "yard")
+        picture = Picture(yard, groups(yard, "floor")[0][0], SQUARE_MM)
+        for marble in groups(yard, "target") + groups(yard, "blocker"):
+            assert max(Fraction(circle.get("r")) for circle in marble) == RADIUS * SQUARE_MM
+
+        self.size = picture.size
+        self.bounces = int(re.search(r"exactly (\d+) bounce", " ".join(texts(sheet)))[1])
+        [self.shooter], [self.target] = picture.centers("shooter"), picture.centers("target")
+        self.blockers = picture.centers("blocker")
+        self.paths, winners, rivals = {}, [], 0
+        for mark in groups(yard, "aim"):
+            [letter], aim = texts(mark), picture.center(mark)
+            points = roll(self.size, self.shooter, aim, self.bounces)
+            assert points[1] == aim
+            assert sum(map(math.dist, points, points[1:])) < 10.001 * math.dist(self.shooter, aim)
+            for corner in itertools.product((0, self.size[0]), (0, self.size[1])):
+                assert all(approach(*leg, corner)[1] >= RADIUS**2 for leg in zip(points, points[1:]))
+
+            marble, path = first_marble(points, [self.target] + self.blockers)
+            self.paths[letter] = path
+            if marble == self.target and len(path) == self.bounces + 2:
+                winners.append(letter)
+            else:
+                assert marble in self.blockers and len(path) > 2, f"{letter} isn't spoiled"
+                rivals += approach(points[-2], points[-1], self.target)[1] < RADIUS**2
+
+        [self.answer] = winners
+        assert rivals >= 1
+
+    def expect_yard(self, node, letter):
+        floor = groups(node, "floor")[0][0]
+        picture = Picture(node, floor, Fraction(floor.get("width")) / self.size[0])
+        expect_near(picture.centers("target") + picture.centers("blocker"), [self.target] + self.blockers)
+        expect_path(picture, self.paths[letter])
+
+    def expect_mirrors(self, node):
+        copies = groups(node, "copy")[::-1]
+        walls = copies[0].find(SVG + "rect")
+        picture = Picture(node, walls, Fraction(walls.get("width")) / self.size[0])
+
+        # Unfold the path by flipping the rest of it, and the yard, over each wall in turn.
+        path = self.paths[self.answer]
+        yard = [(self.size[0] / 2, self.size[1] / 2), self.target] + self.blockers
+        assert len(copies) == self.bounces + 1
+        for leg, copy in enumerate(copies):
+            if leg > 0:
+                axis = 0 if path[leg][0] % self.size[0] == 0 else 1
+                path = path[:leg] + [flipped(point, axis, path[leg][axis]) for point in path[leg:]]
+                yard = [flipped(point, axis, path[leg][axis]) for point in yard]
+            x, y, width, height = numbers(copy.find(SVG + "rect"), "x", "y", "width", "height")
+            marbles = map(picture.center, groups(copy, "target") + groups(copy, "blocker"))
+            expect_near([picture.point(x + width / 2, y + height / 2), *marbles], yard)
+
+        assert all(approach(path[0], path[-1], point)[1] == 0 for point in path), "it isn't straight"
+        expect_path(picture, path)
+
+    def mark(self, key):
+        assert f"Bank Shot key: aim {self.answer}" in texts(key)
+        self.expect_yard(groups(key, "bouncing")[0], self.answer)
+        self.expect_mirrors(groups(key, "unfolded")[0])
+
+        listed = [self.read_bounce(line) for line in texts(groups(key, "bounces")[0])]
+        assert listed == self.paths[self.answer][1:-1]
+
+        wrong = [letter for letter in self.paths if letter != self.answer]
+        assert len(groups(key, "wrong")) == len(wrong)
+        for letter, node in zip(wrong, groups(key, "wrong")):
+            assert texts(node)[0].startswith(f"{letter}: {len(self.paths[letter]) - 2} bounce")
+            self.expect_yard(node, letter)
+
+        for circle in key.iter(SVG + "circle"):
+            x, y, radius = numbers(circle, "cx", "cy", "r")
+            assert radius < x < 297 - radius and radius < y < 210 - radius, "it's off the page"
+
+    def read_bounce(self, line):
+        wall, length = re.search(r": (\w+) wall, ([\d /]+) square", line).groups()
+        along, (width, height) = sum(map(Fraction, length.split())), self.size
+        return {"left": (0, along), "right": (width, along), "bottom": (along, 0), "top": (along, height)}[wall]
+
+
+def flipped(point, axis, mirror):
+    return tuple(2 * mirror - value if i == axis else value for i, value in enumerate(point))
+
+
+sizes = [(8, 8), (16, 16), (8, 16), (16, 8), (12, 10), (11, 13)]
+recipes = itertools.product(sizes, range(1, 6), range(2, 9))
+for seed, ((width, height), bounces, aims) in enumerate(recipes):
+    options = f"--seed {seed} --bounces {bounces} --aims {aims} --width {width} --height {height}"
+    subprocess.run([os.environ["PROGRAM"], *options.split(), "--out", "p.svg", "--key", "k.svg"], check=True)
+    try:
+        solution = Solution(ElementTree.parse("p.svg").getroot())
+        assert (solution.size, solution.bounces, len(solution.paths)) == ((width, height), bounces, aims)
+        solution.mark(ElementTree.parse("k.svg").getroot())
+    except Exception:
+        print("failed with", options)
+        raise
