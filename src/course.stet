@@ -3,7 +3,7 @@
 // Time is counted so that a shot leaves the shooter at 0, and reaches its aim at 1.
 
 import ./fraction { Fraction }
-import ./yard { Spot, Tile, Wall, Yard }
+import ./yard { Spot, Tile, Wall, Yard, reflected }
 
 // How far a shot moves in one unit of time. It's never square on to a wall.
 pub data Heading { x: Int, y: Int } where x != 0 and y != 0
@@ -27,15 +27,30 @@ pub fn is_slanted(shooter: Spot, aim: Spot) -> Bool { aim.x != shooter.x and aim
 pub fn plot(yard: Yard, shooter: Spot, aim: Spot, bounces: Size) -> List<Leg> {
   require yard.is_inside(shooter), is_slanted(shooter, aim)
 
+  claim is_course(yard, shooter, aim, result) and result.size == bounces + 1
+  claim every leg in result { unfolds_straight(yard, shooter, aim, leg) }
+
   heading = Heading { x: aim.x - shooter.x, y: aim.y - shooter.y }
   var legs: List<Leg> = [run_to_wall(yard, shooter, heading, Fraction(0), Tile {})]
-  for done in 0..bounces { legs.push(bounce(yard, legs[done])) }
+  for done in 0..bounces {
+    invariant legs.size == done + 1 and is_course(yard, shooter, aim, legs)
+    invariant every leg in legs { unfolds_straight(yard, shooter, aim, leg) }
+
+    legs.push(bounce(yard, legs[done]))
+  }
+
   legs
 }
 
 fn run_to_wall(yard: Yard, source: Spot, heading: Heading, start: Fraction, tile: Tile) -> Leg {
+  claim result.source == source and result.heading == heading
+  claim result.start == start and result.tile == tile
+  claim if is_in_yard(yard, result, start) { runs_to_wall(yard, result) }
+
   across = Fraction((if heading.x > 0 { yard.width } else { 0 }) - source.x, heading.x)
   up_or_down = Fraction((if heading.y > 0 { yard.height } else { 0 }) - source.y, heading.y)
+  proof stays_between_walls(source.y, heading.y, yard.height, start, across, up_or_down)
+  proof stays_between_walls(source.x, heading.x, yard.width, start, up_or_down, across)
   if across.is_below(up_or_down) {
     wall: Wall = if heading.x > 0 { :right } else { :left }
     Leg { source, heading, start, end: across, wall, tile }
@@ -47,6 +62,11 @@ fn run_to_wall(yard: Yard, source: Spot, heading: Heading, start: Fraction, tile
 
 // Returns the leg that follows this one, by reflecting its source and its heading in the wall.
 fn bounce(yard: Yard, leg: Leg) -> Leg {
+  proved require runs_to_wall(yard, leg)
+
+  claim is_bounce(leg, result) and runs_to_wall(yard, result)
+  claim unfolded_line(yard, result) == unfolded_line(yard, leg)
+
   var source = leg.source, heading = leg.heading, tile = leg.tile
   match leg.wall {
     :left | :right => {
@@ -71,6 +91,9 @@ fn onward(copies: Int, speed: Int) -> Int {
 
 // Returns where the shot is at this time. Past the leg's end, the line goes straight on.
 pub fn Leg.point_at(self, time: Fraction) -> Point {
+  claim result.x.top == x_at(self, time) and result.x.bottom == time.bottom
+  claim result.y.top == y_at(self, time) and result.y.bottom == time.bottom
+
   Point {
     x: Fraction(@source.x * time.bottom + @heading.x * time.top, time.bottom),
     y: Fraction(@source.y * time.bottom + @heading.y * time.top, time.bottom),
@@ -90,4 +113,91 @@ pub fn Leg.gap_squared(self, spot: Spot) -> Fraction {
   x = (@source.x - spot.x) * time.bottom + @heading.x * time.top
   y = (@source.y - spot.y) * time.bottom + @heading.y * time.top
   Fraction(x * x + y * y, time.bottom * time.bottom)
+}
+
+// Where the shot is at a time, multiplied by that time's denominator.
+pub spec fn x_at(leg: Leg, time: Fraction) -> Int {
+  leg.source.x * time.bottom + leg.heading.x * time.top
+}
+
+pub spec fn y_at(leg: Leg, time: Fraction) -> Int {
+  leg.source.y * time.bottom + leg.heading.y * time.top
+}
+
+pub spec fn is_no_later(a: Fraction, b: Fraction) -> Bool { a.top * b.bottom <= b.top * a.bottom }
+
+// The legs start at the shooter, head for the aim, and each bounces off the wall that ends the
+// last.
+pub spec fn is_course(yard: Yard, shooter: Spot, aim: Spot, legs: [Leg]) -> Bool {
+  legs.size > 0
+    and legs[0].source == shooter
+    and legs[0].start.top == 0
+    and legs[0].heading.x == aim.x - shooter.x
+    and legs[0].heading.y == aim.y - shooter.y
+    and every leg in legs { runs_to_wall(yard, leg) }
+    and every i in 1..legs.size { is_bounce(legs[i - 1], legs[i]) }
+}
+
+pub spec fn is_in_yard(yard: Yard, leg: Leg, time: Fraction) -> Bool {
+  0 <= x_at(leg, time) <= yard.width * time.bottom
+    and 0 <= y_at(leg, time) <= yard.height * time.bottom
+}
+
+// The leg goes forward inside the yard, and ends by running into the wall that it names.
+pub spec fn runs_to_wall(yard: Yard, leg: Leg) -> Bool {
+  is_no_later(leg.start, leg.end)
+    and is_in_yard(yard, leg, leg.start)
+    and is_in_yard(yard, leg, leg.end)
+    and match leg.wall {
+      :left => leg.heading.x < 0 and x_at(leg, leg.end) == 0
+      :right => leg.heading.x > 0 and x_at(leg, leg.end) == yard.width * leg.end.bottom
+      :bottom => leg.heading.y < 0 and y_at(leg, leg.end) == 0
+      :top => leg.heading.y > 0 and y_at(leg, leg.end) == yard.height * leg.end.bottom
+    }
+}
+
+// The shot leaves from where it came in, as fast along the wall and as fast away from it.
+pub spec fn is_bounce(coming: Leg, going: Leg) -> Bool {
+  going.start == coming.end
+    and x_at(going, going.start) == x_at(coming, coming.end)
+    and y_at(going, going.start) == y_at(coming, coming.end)
+    and if coming.wall is :left | :right {
+      going.heading.x == -coming.heading.x and going.heading.y == coming.heading.y
+    } else {
+      going.heading.x == coming.heading.x and going.heading.y == -coming.heading.y
+    }
+}
+
+// Seen in its mirrored copy, the leg's line is at the shooter at time 0, and at the aim at time 1.
+pub spec fn unfolds_straight(yard: Yard, shooter: Spot, aim: Spot, leg: Leg) -> Bool {
+  unfolded_line(yard, leg) == (shooter.x, shooter.y, aim.x, aim.y)
+}
+
+pub spec fn unfolded_line(yard: Yard, leg: Leg) -> (Int, Int, Int, Int) {
+  (
+    reflected(leg.source.x, yard.width, leg.tile.column),
+    reflected(leg.source.y, yard.height, leg.tile.row),
+    reflected(leg.source.x + leg.heading.x, yard.width, leg.tile.column),
+    reflected(leg.source.y + leg.heading.y, yard.height, leg.tile.row),
+  )
+}
+
+// Along one axis, a shot that starts between the walls stays there until it reaches the one ahead.
+proof fn stays_between_walls(
+  source: Int,
+  speed: Int,
+  side: Int,
+  start: Fraction,
+  time: Fraction,
+  arrival: Fraction,
+) {
+  require speed != 0
+  require source * arrival.bottom + speed * arrival.top
+    == (if speed > 0 { side } else { 0 }) * arrival.bottom
+
+  claim if 0 <= source * start.bottom + speed * start.top <= side * start.bottom
+      and is_no_later(start, time)
+      and is_no_later(time, arrival) {
+    0 <= source * time.bottom + speed * time.top <= side * time.bottom
+  }
 }

@@ -64,10 +64,25 @@ pub fn Yard.wall_spots(self) -> List<Spot> {
 
 // Returns where a spot appears in a mirrored copy of the yard.
 pub fn Yard.image(self, spot: Spot, tile: Tile) -> Spot {
+  claim result.x == reflected(spot.x, @width, tile.column)
+  claim result.y == reflected(spot.y, @height, tile.row)
+
   Spot { x: mirrored(spot.x, @width, tile.column), y: mirrored(spot.y, @height, tile.row) }
 }
 
 // Every second copy is the other way around.
 fn mirrored(position: Int, side: Side, copies: Int) -> Int {
   if copies % 2 == 0 { copies * side + position } else { (copies + 1) * side - position }
+}
+
+// Where a position appears along one axis, this many copies away.
+pub spec fn reflected(position: Int, side: Int, copies: Int) -> Int {
+  copies * side + (if copies % 2 == 0 { position } else { side - position })
+}
+
+// Copy 0 is the real yard, and each copy mirrors its neighbor in the wall that they share.
+pub proof fn neighbors_are_mirror_images(position: Int, side: Side, copies: Int) {
+  claim reflected(position, side, 0) == position
+  claim reflected(position, side, copies) + reflected(position, side, copies + 1)
+    == 2 * (copies + 1) * side
 }
