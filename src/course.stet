@@ -102,6 +102,13 @@ pub fn Leg.point_at(self, time: Fraction) -> Point {
 
 // Returns the time at which the leg comes nearest to a spot.
 pub fn Leg.nearest_time(self, spot: Spot) -> Fraction {
+  claim if is_no_later(@start, @end) { is_during(self, result) }
+  claim every time: Fraction {
+    if is_during(self, time) { is_no_nearer(self, spot, time, result) }
+  } by {
+    distance_grows_from_foot(self, spot, time, result)
+  }
+
   along = (spot.x - @source.x) * @heading.x + (spot.y - @source.y) * @heading.y
   foot = Fraction(along, @heading.x * @heading.x + @heading.y * @heading.y)
   if foot.is_below(@start) { @start } else if @end.is_below(foot) { @end } else { foot }
@@ -109,6 +116,9 @@ pub fn Leg.nearest_time(self, spot: Spot) -> Fraction {
 
 // Returns the square of the least distance from the leg to a spot.
 pub fn Leg.gap_squared(self, spot: Spot) -> Fraction {
+  claim result.top == distance_squared_at(self, spot, @nearest_time(spot))
+  claim result.bottom == @nearest_time(spot).bottom * @nearest_time(spot).bottom
+
   time = @nearest_time(spot)
   x = (@source.x - spot.x) * time.bottom + @heading.x * time.top
   y = (@source.y - spot.y) * time.bottom + @heading.y * time.top
@@ -200,4 +210,41 @@ proof fn stays_between_walls(
       and is_no_later(time, arrival) {
     0 <= source * time.bottom + speed * time.top <= side * time.bottom
   }
+}
+
+pub spec fn is_during(leg: Leg, time: Fraction) -> Bool {
+  is_no_later(leg.start, time) and is_no_later(time, leg.end)
+}
+
+// This is multiplied by the square of the time's denominator.
+pub spec fn distance_squared_at(leg: Leg, spot: Spot, time: Fraction) -> Int {
+  x = x_at(leg, time) - spot.x * time.bottom
+  y = y_at(leg, time) - spot.y * time.bottom
+  x * x + y * y
+}
+
+pub spec fn is_no_nearer(leg: Leg, spot: Spot, time: Fraction, other: Fraction) -> Bool {
+  distance_squared_at(leg, spot, time) * (other.bottom * other.bottom)
+    >= distance_squared_at(leg, spot, other) * (time.bottom * time.bottom)
+}
+
+// This is negative while the shot is closing on the spot, and positive once it has passed it.
+spec fn recession(leg: Leg, spot: Spot, time: Fraction) -> Int {
+  (leg.heading.x * leg.heading.x + leg.heading.y * leg.heading.y) * time.top
+    - ((spot.x - leg.source.x) * leg.heading.x + (spot.y - leg.source.y) * leg.heading.y)
+      * time.bottom
+}
+
+// A shot only gets farther from a spot on either side of the foot of the perpendicular.
+proof fn distance_grows_from_foot(leg: Leg, spot: Spot, time: Fraction, near: Fraction) {
+  claim if (recession(leg, spot, near) <= 0 or is_no_later(near, time))
+      and (recession(leg, spot, near) >= 0 or is_no_later(time, near)) {
+    is_no_nearer(leg, spot, time, near)
+  }
+
+  later = time.top * near.bottom - near.top * time.bottom
+  speed_squared = leg.heading.x * leg.heading.x + leg.heading.y * leg.heading.y
+  prove distance_squared_at(leg, spot, time) * (near.bottom * near.bottom)
+      - distance_squared_at(leg, spot, near) * (time.bottom * time.bottom)
+    == speed_squared * (later * later) + 2 * time.bottom * (later * recession(leg, spot, near))
 }

@@ -1,6 +1,8 @@
 // What becomes of a shot among the marbles, and whether a pupil could tell with a pencil and ruler.
 
-import ./course { Leg }
+import ./course {
+  Leg, distance_squared_at, is_course, is_during, is_no_later, is_no_nearer, unfolds_straight,
+}
 import ./fraction { Fraction }
 import ./yard { Spot, Yard }
 
@@ -31,6 +33,10 @@ pub data Shot { aim: Spot, legs: List<Leg>, ending: Ending }
 pub type Pass = hit | miss | too_close
 
 pub fn pass(leg: Leg, marble: Spot) -> Pass {
+  claim if result is :hit and is_no_later(leg.start, leg.end) { plainly_hits(leg, marble) }
+  claim if result is :miss { plainly_misses(leg, marble) }
+
+  proof nearest_decides(leg, marble, leg.nearest_time(marble), 3)
   gap = leg.gap_squared(marble)
   if not plain_hit.is_below(gap) {
     :hit
@@ -42,7 +48,16 @@ pub fn pass(leg: Leg, marble: Spot) -> Pass {
 }
 
 fn clears_corners(yard: Yard, leg: Leg) -> Bool {
-  yard.corners().all(corner => not leg.gap_squared(corner).is_below(corner_room))
+  claim if result { keeps_from_corners(yard, leg) }
+
+  yard.corners().all(corner => clears(leg, corner))
+}
+
+fn clears(leg: Leg, corner: Spot) -> Bool {
+  claim if result { keeps_away(leg, corner, 2) }
+
+  proof nearest_decides(leg, corner, leg.nearest_time(corner), 2)
+  not leg.gap_squared(corner).is_below(corner_room)
 }
 
 pub fn follow(scene: Scene, aim: Spot) -> Shot {
@@ -95,4 +110,42 @@ fn first_hit(leg: Leg, marbles: [Spot]) -> Spot? {
 // Marbles don't overlap, so of two that a leg hits, it touches first the one that it passes first.
 fn is_sooner(leg: Leg, marble: Spot, other: Spot) -> Bool {
   leg.nearest_time(marble).is_below(leg.nearest_time(other))
+}
+
+// No point of the leg is nearer to the spot than this many quarters of a square.
+pub spec fn keeps_away(leg: Leg, spot: Spot, quarters: Int) -> Bool {
+  every time: Fraction {
+    if is_during(leg, time) {
+      16 * distance_squared_at(leg, spot, time) >= quarters * quarters * (time.bottom * time.bottom)
+    }
+  }
+}
+
+pub spec fn plainly_misses(leg: Leg, marble: Spot) -> Bool { keeps_away(leg, marble, 3) }
+
+// Some point of the leg is within a quarter of a square of the marble's center.
+pub spec fn plainly_hits(leg: Leg, marble: Spot) -> Bool {
+  any time: Fraction {
+    is_during(leg, time)
+      and 16 * distance_squared_at(leg, marble, time) <= time.bottom * time.bottom
+  }
+}
+
+pub spec fn keeps_from_corners(yard: Yard, leg: Leg) -> Bool {
+  keeps_away(leg, Spot { x: 0, y: 0 }, 2)
+    and keeps_away(leg, Spot { x: yard.width, y: 0 }, 2)
+    and keeps_away(leg, Spot { x: 0, y: yard.height }, 2)
+    and keeps_away(leg, Spot { x: yard.width, y: yard.height }, 2)
+}
+
+// If a leg's nearest point is far enough from a spot, then all of its points are.
+proof fn nearest_decides(leg: Leg, spot: Spot, near: Fraction, quarters: Int) {
+  require every time: Fraction {
+    if is_during(leg, time) { is_no_nearer(leg, spot, time, near) }
+  }
+
+  claim if 16 * distance_squared_at(leg, spot, near)
+      >= quarters * quarters * (near.bottom * near.bottom) {
+    keeps_away(leg, spot, quarters)
+  }
 }
