@@ -1,7 +1,7 @@
 // A layout that has passed every rule. Only `check` can make one, and only one can be drawn.
 
 import ./course
-import ./shot { Scene, Shot }
+import ./shot { Scene, Shot, is_true_account }
 import ./yard { Spot }
 
 // The shots are in the order of their aims, and `answer` is the position of the one that scores.
@@ -10,6 +10,11 @@ pub type Puzzle {
   pub readonly shots: List<Shot>,
   pub readonly answer: Size,
 }
+  claim every each in @shots { is_true_account(@scene, each) }
+  claim @answer < @shots.size and @shots[@answer].ending is :scored
+  claim every i, each in @shots {
+    if i != @answer { each.ending is :blocked(_) and each.legs.size > 1 }
+  }
 
 pub type Rejection =
   | crowded  // The shooter or a marble is outside the yard, or too near another.
@@ -19,6 +24,10 @@ pub type Rejection =
   | no_rival   // Only the answer would score without the blockers, so they don't matter.
 
 pub fn check(scene: Scene, aims: [Spot]) -> Puzzle {
+  claim if succeeds {
+    result.scene == scene and result.shots.map(each => each.aim) == aims
+  }
+
   if not is_roomy(scene) { fail Rejection.crowded }
   if not aims.all(aim => can_aim(scene, aim) and aims.count(other => other == aim) == 1) {
     fail Rejection.bad_aim

@@ -63,6 +63,8 @@ fn clears(leg: Leg, corner: Spot) -> Bool {
 pub fn follow(scene: Scene, aim: Spot) -> Shot {
   require scene.yard.is_inside(scene.shooter), course.is_slanted(scene.shooter, aim)
 
+  claim result.aim == aim and is_true_account(scene, result)
+
   // These look at the whole course, since a pupil may rule it all before looking at the marbles.
   legs = course.plot(scene.yard, scene.shooter, aim, scene.bounces)
   if not legs.all(leg => clears_corners(scene.yard, leg)) {
@@ -74,6 +76,8 @@ pub fn follow(scene: Scene, aim: Spot) -> Shot {
   }
 
   for bounces, leg in legs {
+    invariant every i in 0..bounces { misses_all(scene, legs[i]) }
+
     if ending_on(scene, leg, bounces) is some(ending) {
       return Shot { aim, legs: copy legs[..bounces + 1], ending }
     }
@@ -84,32 +88,74 @@ pub fn follow(scene: Scene, aim: Spot) -> Shot {
 
 // Returns none if the leg plainly misses every marble.
 fn ending_on(scene: Scene, leg: Leg, bounces: Size) -> Ending? {
+  proved require is_no_later(leg.start, leg.end)
+
+  claim match result {
+    none => misses_all(scene, leg)
+    some(:scored) => stops_at(scene, leg, scene.target) and bounces == scene.bounces
+    some(:too_soon) => stops_at(scene, leg, scene.target) and bounces != scene.bounces
+    some(:blocked(blocker)) => stops_at(scene, leg, blocker) and scene.blockers.has(blocker)
+    some(:missed) => false
+    some(:unfair(_)) => true
+  }
+
   at_target = pass(leg, scene.target)
   if at_target is :too_close or scene.blockers.any(blocker => pass(leg, blocker) is :too_close) {
     return :unfair(:too_close)
   }
 
   if first_hit(leg, scene.blockers) is some(blocker) {
-    if at_target is :miss or not is_sooner(leg, scene.target, blocker) { return :blocked(blocker) }
+    target_is_first = progress(leg, scene.target) < progress(leg, blocker)
+    if not (at_target is :hit and target_is_first) { return :blocked(blocker) }
   }
 
   if at_target is :miss { none } else if bounces == scene.bounces { :scored } else { :too_soon }
 }
 
 fn first_hit(leg: Leg, marbles: [Spot]) -> Spot? {
-  var first: Spot? = none
-  for marble in marbles {
-    if pass(leg, marble) is not :hit { continue }
-    if first is some(earlier) and not is_sooner(leg, marble, earlier) { continue }
-    first = marble
-  }
-
-  first
+  marbles.filter(marble => pass(leg, marble) is :hit).min_by(marble => progress(leg, marble))
 }
 
-// Marbles don't overlap, so of two that a leg hits, it touches first the one that it passes first.
-fn is_sooner(leg: Leg, marble: Spot, other: Spot) -> Bool {
-  leg.nearest_time(marble).is_below(leg.nearest_time(other))
+// Grows in the direction of the leg. Marbles don't overlap, so of two that a leg hits, it touches
+// first the one that it draws level with first.
+fn progress(leg: Leg, marble: Spot) -> Int { marble.x * leg.heading.x + marble.y * leg.heading.y }
+
+// A shot that isn't called unfair follows its course clear of the corners, plainly misses every
+// marble until its last leg, and there ends as it says.
+pub spec fn is_true_account(scene: Scene, shot: Shot) -> Bool {
+  if shot.ending is :unfair(_) { return true }
+  if not is_course(scene.yard, scene.shooter, shot.aim, shot.legs) { return false }
+
+  bounces = shot.legs.size - 1
+  last = shot.legs[bounces]
+  every leg in shot.legs { unfolds_straight(scene.yard, scene.shooter, shot.aim, leg) }
+    and every leg in shot.legs { keeps_from_corners(scene.yard, leg) }
+    and every i in 0..bounces { misses_all(scene, shot.legs[i]) }
+    and match shot.ending {
+      :scored => bounces == scene.bounces and stops_at(scene, last, scene.target)
+      :too_soon => bounces < scene.bounces and stops_at(scene, last, scene.target)
+      :blocked(blocker) =>
+        bounces <= scene.bounces and scene.blockers.has(blocker) and stops_at(scene, last, blocker)
+      :missed => bounces == scene.bounces and misses_all(scene, last)
+      :unfair(_) => true
+    }
+}
+
+pub spec fn misses_all(scene: Scene, leg: Leg) -> Bool {
+  plainly_misses(leg, scene.target)
+    and every blocker in scene.blockers { plainly_misses(leg, blocker) }
+}
+
+pub spec fn stops_at(scene: Scene, leg: Leg, marble: Spot) -> Bool {
+  plainly_hits(leg, marble)
+    and is_out_of_the_way(leg, scene.target, marble)
+    and every blocker in scene.blockers { is_out_of_the_way(leg, blocker, marble) }
+}
+
+// The leg plainly misses the other marble, or else plainly hits it, but no sooner than this one.
+pub spec fn is_out_of_the_way(leg: Leg, other: Spot, marble: Spot) -> Bool {
+  ahead = (other.x - marble.x) * leg.heading.x + (other.y - marble.y) * leg.heading.y
+  plainly_misses(leg, other) or (plainly_hits(leg, other) and ahead >= 0)
 }
 
 // No point of the leg is nearer to the spot than this many quarters of a square.
