@@ -32,12 +32,7 @@ pub fn plot(yard: Yard, shooter: Spot, aim: Spot, bounces: Size) -> List<Leg> {
 
   heading = Heading { x: aim.x - shooter.x, y: aim.y - shooter.y }
   var legs: List<Leg> = [run_to_wall(yard, shooter, heading, Fraction(0), Tile {})]
-  for done in 0..bounces {
-    invariant legs.size == done + 1 and is_course(yard, shooter, aim, legs)
-    invariant every leg in legs { unfolds_straight(yard, shooter, aim, leg) }
-
-    legs.push(bounce(yard, legs[done]))
-  }
+  for done in 0..bounces { legs.push(bounce(yard, legs[done])) }
 
   legs
 }

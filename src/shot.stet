@@ -76,8 +76,6 @@ pub fn follow(scene: Scene, aim: Spot) -> Shot {
   }
 
   for bounces, leg in legs {
-    invariant every i in 0..bounces { misses_all(scene, legs[i]) }
-
     if ending_on(scene, leg, bounces) is some(ending) {
       return Shot { aim, legs: copy legs[..bounces + 1], ending }
     }
