@@ -8,6 +8,8 @@
   last allowed bounce. Whether it would find the target or a corner later on doesn't count.
 - **Does a blocker have to spoil every wrong aim?** Taken as yes: none merely misses, or reaches the
   target too soon.
+- **How large may a puzzle be?** The spec gives no limits. The largest yard is what fits on A4. The
+  other limits are about where the smallest yard runs out of fair layouts.
 
 ## Rules that must always hold
 
@@ -19,3 +21,17 @@
 5. The straight line in the key is the bouncing path, seen in the mirrored yards.
 6. The puzzle sheet doesn't give the answer away.
 7. The same options and seed make the same puzzle.
+
+## Other rules
+
+- The shooter, the marbles' centers and the aims are all where grid lines cross. A marble is one square
+  wide, and none is on a spot next to another or to the shooter, except diagonally.
+- The aim itself is the first bounce. No aim is square on to its wall.
+- A shot may pass back over the shooter, which is only a point.
+- A shot's whole course, as far as the wall after its last allowed bounce, keeps clear of the corners
+  even if a marble stops it sooner. That course is at most ten times as long as the way to its aim,
+  since a slip of the ruler grows with the distance.
+- The target is at least three squares from the shooter.
+- Aims are lettered clockwise from the top left corner.
+- `--out` and `--key` replace files that are already there. If they name the same file, it gets the
+  puzzle, and the command fails without writing the key.
