@@ -13,6 +13,7 @@ SVG = "{http://www.w3.org/2000/svg}"
 SQUARE_MM = 10
 RADIUS = Fraction(1, 2)
 MARGIN = Fraction(1, 4)
+LETTERS = "ABCDEFGH"
 
 
 def groups(node, name):
@@ -25,6 +26,17 @@ def numbers(node, *names):
 
 def texts(node):
     return [text.text for text in node.iter(SVG + "text")]
+
+
+def expect_on_a4(page, width, height):
+    assert (page.get("width"), page.get("height")) == (f"{width}mm", f"{height}mm")
+    assert page.get("viewBox") == f"0 0 {width} {height}"
+    for shape in page.iter():
+        radius = float(shape.get("r", 0))
+        for x, y in (("x", "y"), ("x1", "y1"), ("x2", "y2"), ("cx", "cy")):
+            if x in shape.attrib:
+                assert radius < float(shape.get(x)) < width - radius, "it's off the page"
+                assert radius < float(shape.get(y)) < height - radius, "it's off the page"
 
 
 class Picture:
@@ -44,11 +56,22 @@ class Picture:
     def centers(self, name):
         return [self.center(group) for group in groups(self.node, name)]
 
+    def ends(self, line):
+        return self.point(*numbers(line, "x1", "y1")), self.point(*numbers(line, "x2", "y2"))
+
     def path(self):
         [path] = groups(self.node, "path")
-        return [
-            self.point(*numbers(line, x, y)) for line in path for x, y in (("x1", "y1"), ("x2", "y2"))
-        ]
+        return [end for line in path for end in self.ends(line)]
+
+    def is_inside(self, point):
+        return all(0 < value < side for value, side in zip(point, self.size))
+
+    def read_label(self, stem, dot, disc, text):
+        """Returns a label's text, the point that it marks, and the center of its disc."""
+        point, center = (self.point(*numbers(circle, "cx", "cy")) for circle in (dot, disc))
+        assert self.ends(stem) == (point, center), "a label isn't joined to its dot"
+        assert math.dist(numbers(text, "x", "y"), numbers(disc, "cx", "cy")) < float(disc.get("r"))
+        return text.text, point, center
 
 
 def roll(size, start, aim, bounces):
@@ -97,7 +120,7 @@ def expect_path(picture, points):
 
 class Solution:
     def __init__(self, sheet):
-        assert sheet.get("width") == "210mm" and sheet.get("viewBox") == "0 0 210 297"
+        expect_on_a4(sheet, 210, 297)
         assert not groups(sheet, "path"), "the sheet shows a path"
         [yard] = groups(sheet, "yard")
         picture = Picture(yard, groups(yard, "floor")[0][0], SQUARE_MM)
@@ -108,9 +131,12 @@ class Solution:
         self.bounces = int(re.search(r"exactly (\d+) bounce", " ".join(texts(sheet)))[1])
         [self.shooter], [self.target] = picture.centers("shooter"), picture.centers("target")
         self.blockers = picture.centers("blocker")
+        self.aims = [picture.read_label(*mark) for mark in groups(yard, "aim")]
+        self.expect_layout(picture)
+        self.expect_lettering(sheet, picture)
+
         self.paths, winners, rivals = {}, [], 0
-        for mark in groups(yard, "aim"):
-            [letter], aim = texts(mark), picture.center(mark)
+        for letter, aim, _ in self.aims:
             points = roll(self.size, self.shooter, aim, self.bounces)
             assert points[1] == aim
             assert sum(map(math.dist, points, points[1:])) < 10.001 * math.dist(self.shooter, aim)
@@ -123,10 +149,43 @@ class Solution:
                 winners.append(letter)
             else:
                 assert marble in self.blockers and len(path) > 2, f"{letter} isn't spoiled"
-                rivals += approach(points[-2], points[-1], self.target)[1] < RADIUS**2
+                passes = [approach(*leg, self.target)[1] < RADIUS**2 for leg in zip(points, points[1:])]
+                rivals += passes == [False] * self.bounces + [True]
 
         [self.answer] = winners
         assert rivals >= 1
+
+    def expect_layout(self, picture):
+        pieces, aims = [self.shooter, self.target] + self.blockers, [aim for _, aim, _ in self.aims]
+        assert all(value.denominator == 1 for point in pieces + aims for value in point)
+        assert all(map(picture.is_inside, pieces))
+        assert all(math.dist(*pair) > 1 for pair in itertools.combinations(pieces, 2)), "marbles touch"
+        assert math.dist(self.shooter, self.target) >= 3, "the target is too near the shooter"
+        assert all(x != self.shooter[0] and y != self.shooter[1] for x, y in aims), "it's square on"
+
+        # The floor hides the paper's lines, so a pupil counts squares by those drawn over it.
+        width, height = map(int, self.size)
+        upright = {((x, 0), (x, height)) for x in range(width + 1)}
+        level = {((0, y), (width, y)) for y in range(height + 1)}
+        assert set(map(picture.ends, groups(picture.node, "grid")[-1])) == upright | level
+
+    def expect_lettering(self, sheet, picture):
+        letters = list(LETTERS[: len(self.aims)])
+        assert [letter for letter, _, _ in self.aims] == letters
+        assert not any(picture.is_inside(label) for _, _, label in self.aims), "a letter is in the way"
+
+        # Seen from the middle, each aim is a greater turn clockwise from the top left corner.
+        x, y = self.size[0] / 2, self.size[1] / 2
+        turns = [(math.atan2(y, -x) - math.atan2(b - y, a - x)) % math.tau for _, (a, b), _ in self.aims]
+        assert all(a < b for a, b in zip(turns, turns[1:])), "the letters don't go clockwise"
+
+        words = texts(sheet)
+        assert words[words.index("Circle your answer:") + 1 : -1] == letters
+
+        # Each picture in the legend comes just before its name.
+        [legend] = groups(sheet, "legend")
+        named = {piece.get("class"): name.text for piece, name in zip(legend[0:6:2], legend[1:6:2])}
+        assert named == {"shooter": "shooter", "target": "target", "blocker": "blocking marble"}
 
     def expect_yard(self, node, letter):
         floor = groups(node, "floor")[0][0]
@@ -189,7 +248,9 @@ for seed, ((width, height), bounces, aims) in enumerate(recipes):
     options = f"--seed {seed} --bounces {bounces} --aims {aims} --width {width} --height {height}"
     subprocess.run([os.environ["PROGRAM"], *options.split(), "--out", "p.svg", "--key", "k.svg"], check=True)
     try:
-        solution = Solution(ElementTree.parse("p.svg").getroot())
+        sheet = ElementTree.parse("p.svg").getroot()
+        assert texts(sheet)[-1] == f"bank-shot {options}"
+        solution = Solution(sheet)
         assert (solution.size, solution.bounces, len(solution.paths)) == ((width, height), bounces, aims)
         solution.mark(ElementTree.parse("k.svg").getroot())
     except Exception:
