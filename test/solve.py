@@ -11,6 +11,7 @@ from fractions import Fraction
 
 SVG = "{http://www.w3.org/2000/svg}"
 SQUARE_MM = 10
+ROUNDING_MM = Fraction(1, 100)
 RADIUS = Fraction(1, 2)
 MARGIN = Fraction(1, 4)
 LETTERS = "ABCDEFGH"
@@ -62,6 +63,11 @@ class Picture:
     def path(self):
         [path] = groups(self.node, "path")
         return [end for line in path for end in self.ends(line)]
+
+    def expect_marbles_to_scale(self):
+        for marble in groups(self.node, "target") + groups(self.node, "blocker"):
+            radius = max(Fraction(circle.get("r")) for circle in marble)
+            assert abs(radius - RADIUS * self.square) < ROUNDING_MM, "a marble isn't one square wide"
 
     def is_inside(self, point):
         return all(0 < value < side for value, side in zip(point, self.size))
@@ -135,7 +141,7 @@ class Solution:
         self.expect_layout(picture)
         self.expect_lettering(sheet, picture)
 
-        self.paths, winners, rivals = {}, [], 0
+        self.paths, self.struck, winners, rivals = {}, {}, [], 0
         for letter, aim, _ in self.aims:
             points = roll(self.size, self.shooter, aim, self.bounces)
             assert points[1] == aim
@@ -144,7 +150,7 @@ class Solution:
                 assert all(approach(*leg, corner)[1] >= RADIUS**2 for leg in zip(points, points[1:]))
 
             marble, path = first_marble(points, [self.target] + self.blockers)
-            self.paths[letter] = path
+            self.paths[letter], self.struck[letter] = path, marble
             if marble == self.target and len(path) == self.bounces + 2:
                 winners.append(letter)
             else:
@@ -191,7 +197,18 @@ class Solution:
         floor = groups(node, "floor")[0][0]
         picture = Picture(node, floor, Fraction(floor.get("width")) / self.size[0])
         expect_near(picture.centers("target") + picture.centers("blocker"), [self.target] + self.blockers)
+        expect_near(picture.centers("shooter"), [self.shooter])
+        picture.expect_marbles_to_scale()
         expect_path(picture, self.paths[letter])
+        return picture
+
+    def expect_bounce_marks(self, picture, path):
+        """The first bounce is marked with the answer's letter, and each later one with its number."""
+        shapes = [shape for shape in picture.node if shape.tag != SVG + "g"][-4 * self.bounces :]
+        marks = [picture.read_label(*shapes[at : at + 4]) for at in range(0, len(shapes), 4)]
+        names = [self.answer] + [str(number) for number in range(2, self.bounces + 1)]
+        assert [name for name, _, _ in marks] == names == texts(picture.node), "a bounce is misnamed"
+        expect_near([point for _, point, _ in marks], path[1:-1])
 
     def expect_mirrors(self, node):
         copies = groups(node, "copy")[::-1]
@@ -212,30 +229,41 @@ class Solution:
             expect_near([picture.point(x + width / 2, y + height / 2), *marbles], yard)
 
         assert all(approach(path[0], path[-1], point)[1] == 0 for point in path), "it isn't straight"
+        expect_near(picture.centers("shooter"), [self.shooter])
+        picture.expect_marbles_to_scale()
         expect_path(picture, path)
+        self.expect_bounce_marks(picture, path)
 
     def mark(self, key):
+        expect_on_a4(key, 297, 210)
         assert f"Bank Shot key: aim {self.answer}" in texts(key)
-        self.expect_yard(groups(key, "bouncing")[0], self.answer)
-        self.expect_mirrors(groups(key, "unfolded")[0])
+        [bouncing], [unfolded] = groups(key, "bouncing"), groups(key, "unfolded")
+        self.expect_bounce_marks(self.expect_yard(bouncing, self.answer), self.paths[self.answer])
+        self.expect_mirrors(unfolded)
+        assert leg_colors(bouncing) == leg_colors(unfolded), "a leg changes color"
+        assert len(set(leg_colors(bouncing))) == self.bounces + 1
 
-        listed = [self.read_bounce(line) for line in texts(groups(key, "bounces")[0])]
-        assert listed == self.paths[self.answer][1:-1]
+        lines = texts(groups(key, "bounces")[0])
+        assert [self.read_bounce(line) for line in lines] == self.paths[self.answer][1:-1]
+        later = [f"Bounce {number}" for number in range(2, self.bounces + 1)]
+        assert [line.split(":")[0] for line in lines] == [f"Bounce 1 (aim {self.answer})"] + later
 
         wrong = [letter for letter in self.paths if letter != self.answer]
         assert len(groups(key, "wrong")) == len(wrong)
         for letter, node in zip(wrong, groups(key, "wrong")):
             assert texts(node)[0].startswith(f"{letter}: {len(self.paths[letter]) - 2} bounce")
-            self.expect_yard(node, letter)
-
-        for circle in key.iter(SVG + "circle"):
-            x, y, radius = numbers(circle, "cx", "cy", "r")
-            assert radius < x < 297 - radius and radius < y < 210 - radius, "it's off the page"
+            ringed = self.expect_yard(node, letter).center(node)
+            expect_near([ringed], [self.struck[letter]])
 
     def read_bounce(self, line):
-        wall, length = re.search(r": (\w+) wall, ([\d /]+) square", line).groups()
+        wall, length, start = re.search(r": (\w+) wall, ([\d /]+) squares? from the (\w+)$", line).groups()
+        assert start == ("bottom" if wall in ("left", "right") else "left")
         along, (width, height) = sum(map(Fraction, length.split())), self.size
         return {"left": (0, along), "right": (width, along), "bottom": (along, 0), "top": (along, height)}[wall]
+
+
+def leg_colors(node):
+    return [line.get("stroke") for line in groups(node, "path")[0]]
 
 
 def flipped(point, axis, mirror):
@@ -248,11 +276,11 @@ for seed, ((width, height), bounces, aims) in enumerate(recipes):
     options = f"--seed {seed} --bounces {bounces} --aims {aims} --width {width} --height {height}"
     subprocess.run([os.environ["PROGRAM"], *options.split(), "--out", "p.svg", "--key", "k.svg"], check=True)
     try:
-        sheet = ElementTree.parse("p.svg").getroot()
-        assert texts(sheet)[-1] == f"bank-shot {options}"
+        sheet, key = (ElementTree.parse(name).getroot() for name in ("p.svg", "k.svg"))
+        assert texts(sheet)[-1] == texts(key)[-1] == f"bank-shot {options}", "a footer is wrong"
         solution = Solution(sheet)
         assert (solution.size, solution.bounces, len(solution.paths)) == ((width, height), bounces, aims)
-        solution.mark(ElementTree.parse("k.svg").getroot())
+        solution.mark(key)
     except Exception:
         print("failed with", options)
         raise
