@@ -3,3 +3,12 @@ stet 55 sha384:26ddffcae810c9e652173bd82c143449b901fbec22662ef3d37be99e9c436ea6b
 // All that this program may access. If its code needs more, stet check says what to add.
 limits src/main.stet
   may edit $--out, $--key
+
+  // The code that draws the pupil's page can't ask where a shot goes, or which aim scores.
+  only src/shot may use src/course.plot
+  only src/puzzle, src/maker may use src/shot.follow
+  only src/maker may use src/puzzle.stet
+  only src/main may use src/maker.stet, src/key.stet
+
+  // Only main can draw a fresh seed, or read the clock or a setting.
+  only src/main may use ports

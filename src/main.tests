@@ -22,6 +22,28 @@ test "a new puzzle's footer makes it again" with scenarios {
   })
 }
 
+// Returns a sheet without its yard and its seed.
+fn surroundings(seed: Int) -> Text {
+  page = run_command("--seed {seed} --key k.svg").stdout.replace("--seed {seed} ", "")
+  (above, some(rest)) = page.cut_text("<g class='yard'>") else panic("the page has no yard")
+  (_, some(below)) = rest.cut_text("<g class='legend'>") else panic("the page has no legend")
+  "{above}{below}"
+}
+
+test "around its yard, a sheet is the same whichever letter is the answer" with scenarios {
+  with_tool(() => {
+    first = surroundings(0)
+    var answers = Set<u8>()
+    for seed in 1..=30 {
+      expect surroundings(seed) == first
+      (_, some(rest)) = (read_file("k.svg") else "").cut_text("key: aim ") else panic("no answer")
+      answers.add(rest[0])
+    }
+
+    expect answers.size == 5
+  })
+}
+
 test "a number that's out of range is refused" with scenarios {
   with_tool(() => {
     for option in [

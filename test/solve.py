@@ -40,6 +40,24 @@ def expect_on_a4(page, width, height):
                 assert radius < float(shape.get(y)) < height - radius, "it's off the page"
 
 
+def look(node):
+    """Returns how a shape is drawn, leaving out where it is and what it says."""
+    places = {"x", "y", "x1", "y1", "x2", "y2", "cx", "cy"}
+    style = tuple(item for item in node.items() if item[0] not in places)
+    return node.tag, style, tuple(map(look, node))
+
+
+def expect_no_hint(sheet):
+    """The yard holds nothing but the puzzle, and no aim, blocker or choice stands out."""
+    [yard] = groups(sheet, "yard")
+    parts = " ".join(part.get("class", part.tag.removeprefix(SVG)) for part in yard)
+    assert re.fullmatch("grid rect floor grid( blocker)+ target shooter( aim)+", parts), parts
+
+    choices = [text for text in sheet.findall(SVG + "text") if len(text.text) == 1]
+    for alike in (groups(yard, "aim"), groups(yard, "blocker"), choices):
+        assert len(set(map(look, alike))) == 1, "one of them stands out"
+
+
 class Picture:
     """Measures a drawing in squares, from the bottom left corner of the yard that `floor` shows."""
 
@@ -128,6 +146,7 @@ class Solution:
     def __init__(self, sheet):
         expect_on_a4(sheet, 210, 297)
         assert not groups(sheet, "path"), "the sheet shows a path"
+        expect_no_hint(sheet)
         [yard] = groups(sheet, "yard")
         picture = Picture(yard, groups(yard, "floor")[0][0], SQUARE_MM)
         for marble in groups(yard, "target") + groups(yard, "blocker"):
