@@ -21,7 +21,10 @@ Options is cli.Cli
 // A new seed is short enough to copy from a printed page.
 const fresh_seeds = 1_000_000
 
-fn main() -> u8 {
+fn main() -> u8 { make_pages(maker.usual_attempts) }
+
+// Returns the exit code.
+fn make_pages(max_attempts: Size) -> u8 {
   options = cli.read<Options>("bank-shot") catch e { return cli.report(e) }
   recipe = Recipe {
     yard: Yard { width: options.width, height: options.height },
@@ -30,7 +33,7 @@ fn main() -> u8 {
     seed: options.seed else u64(Random.below(fresh_seeds)),
   }
 
-  made = maker.make(recipe)
+  made = maker.make(recipe, max_attempts)
     else return io.report(1, "bank-shot: seed {recipe.seed} found no fair layout, so try another")
 
   page = sheet.draw(recipe, made.scene, made.shots.map(each => each.aim))

@@ -88,3 +88,21 @@ test "a page that can't be saved is reported" with scenarios {
     expect lost_key.exit_code == 3 and lost_key.stderr.contains("can't write the key")
   })
 }
+
+// No options are known that use up the usual attempts, so this allows only one.
+fn impatient_main() -> u8 { make_pages(max_attempts: 1) }
+
+test "a search that gives up names its seed, and leaves the files as they were" with scenarios {
+  files: [(Str, [u8])] = [("p.svg", "last week's puzzle"), ("k.svg", "last week's key")]
+  scenarios.run(impatient_main, autostart: false, files: files, () => {
+    crowded = "--seed 7 --bounces 5 --aims 8 --width 8 --height 8"
+    for outputs in ["", "--out p.svg --key k.svg"] {
+      expect run_command("{crowded} {outputs}") == CommandResult {
+        exit_code: 1,
+        stderr: "bank-shot: seed 7 found no fair layout, so try another\n",
+      }
+    }
+
+    expect read_file("p.svg") == "last week's puzzle" and read_file("k.svg") == "last week's key"
+  })
+}

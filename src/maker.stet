@@ -11,10 +11,10 @@ pub type AimCount = Int where 2 <= it <= 8
 
 pub data Recipe { yard: Yard, bounces: Bounces, aims: AimCount, seed: u64 }
 
-const max_attempts = 5_000
+pub const usual_attempts = 5_000
 
 // Returns none if the search gives up.
-pub fn make(recipe: Recipe) -> Puzzle? {
+pub fn make(recipe: Recipe, max_attempts: Size = usual_attempts) -> Puzzle? {
   var rng = random.new(recipe.seed)
   for _ in 0..max_attempts {
     if attempt(recipe, edit rng) is some(made) { return made }
