@@ -13,6 +13,13 @@ test "it prints a puzzle that follows the options" with scenarios {
   })
 }
 
+test "the usual puzzle has 2 bounces and 5 aims, in a yard of 12 by 10" with scenarios {
+  with_tool(() => {
+    expect run_command("--seed 7")
+      == run_command("--seed 7 --bounces 2 --aims 5 --width 12 --height 10")
+  })
+}
+
 test "a new puzzle's footer makes it again" with scenarios {
   with_tool(() => {
     page = run_command("--aims 4 --height 13").stdout
