@@ -2,7 +2,7 @@
 
 import ./course
 import ./shot { Scene, Shot, is_true_account }
-import ./yard { Spot }
+import ./yard { Spot, Yard }
 
 // The shots are in the order of their aims, and `answer` is the position of the one that scores.
 pub type Puzzle {
@@ -10,6 +10,12 @@ pub type Puzzle {
   pub readonly shots: List<Shot>,
   pub readonly answer: Size,
 }
+  claim has_room(@scene)
+  claim every each in @shots { is_on_a_wall(@scene.yard, each.aim) }
+  claim every i in 0..@shots.size {
+    every j in 0..i { @shots[i].aim != @shots[j].aim }
+  }
+  claim @shots.size >= 2
   claim every each in @shots { is_true_account(@scene, each) }
   claim @answer < @shots.size and @shots[@answer].ending is :scored
   claim every i, each in @shots {
@@ -57,15 +63,52 @@ pub fn scores_unblocked(scene: Scene, aim: Spot) -> Bool {
 }
 
 // Marbles on neighboring spots would touch. Diagonal neighbors don't.
-pub fn are_apart(a: Spot, b: Spot) -> Bool { a.distance_squared(b) > 1 }
+pub fn are_apart(a: Spot, b: Spot) -> Bool {
+  claim result == is_clear_of(a, b)
+
+  a.distance_squared(b) > 1
+}
 
 fn is_roomy(scene: Scene) -> Bool {
+  claim result == has_room(scene)
+
   var spots: List<Spot> = [scene.shooter, scene.target]
   spots.extend(scene.blockers)
+  prove every i, blocker in scene.blockers { spots[i + 2] == blocker }
   for i, spot in spots {
+    invariant every k in 0..i {
+      is_off_the_walls(scene.yard, spots[k]) and every j in 0..k { is_clear_of(spots[k], spots[j]) }
+    }
+
     if not scene.yard.is_inside(spot) { return false }
     if not spots[..i].all(other => are_apart(spot, other)) { return false }
   }
 
   true
+}
+
+// The shooter and the marbles are all clear of the walls, and of each other.
+pub spec fn has_room(scene: Scene) -> Bool {
+  is_off_the_walls(scene.yard, scene.shooter)
+    and is_off_the_walls(scene.yard, scene.target)
+    and is_clear_of(scene.target, scene.shooter)
+    and every i, blocker in scene.blockers {
+      is_off_the_walls(scene.yard, blocker)
+        and is_clear_of(blocker, scene.shooter)
+        and is_clear_of(blocker, scene.target)
+        and every j in 0..i { is_clear_of(blocker, scene.blockers[j]) }
+    }
+}
+
+pub spec fn is_off_the_walls(yard: Yard, spot: Spot) -> Bool {
+  1 <= spot.x <= yard.width - 1 and 1 <= spot.y <= yard.height - 1
+}
+
+// It takes at least two steps along the grid's lines to get from one spot to the other.
+pub spec fn is_clear_of(a: Spot, b: Spot) -> Bool { (a.x - b.x).abs() + (a.y - b.y).abs() >= 2 }
+
+// A corner doesn't count.
+pub spec fn is_on_a_wall(yard: Yard, spot: Spot) -> Bool {
+  ((spot.x == 0 or spot.x == yard.width) and 0 < spot.y < yard.height)
+    or ((spot.y == 0 or spot.y == yard.height) and 0 < spot.x < yard.width)
 }
