@@ -1,5 +1,6 @@
 // A layout that has passed every rule. Only `check` can make one, and only one can be drawn.
 
+import ./contact { touches_no_other_first }
 import ./course
 import ./shot { Scene, Shot, is_true_account }
 import ./yard { Spot, Yard }
@@ -17,6 +18,7 @@ pub type Puzzle {
   }
   claim @shots.size >= 2
   claim every each in @shots { is_true_account(@scene, each) }
+  claim every each in @shots { touches_no_other_first(@scene, each) }
   claim @answer < @shots.size and @shots[@answer].ending is :scored
   claim every i, each in @shots {
     if i != @answer { each.ending is :blocked(_) and each.legs.size > 1 }
@@ -46,6 +48,10 @@ pub fn check(scene: Scene, aims: [Spot]) -> Puzzle {
   }
 
   if aims.count(aim => scores_unblocked(scene, aim)) < 2 { fail Rejection.no_rival }
+
+  prove every each in shots { touches_no_other_first(scene, each) } by {
+    contact.ends_on_first_marble(scene, each)
+  }
 
   Puzzle { scene, shots, answer }
 }

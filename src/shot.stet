@@ -114,8 +114,8 @@ fn first_hit(leg: Leg, marbles: [Spot]) -> Spot? {
   marbles.filter(marble => pass(leg, marble) is :hit).min_by(marble => progress(leg, marble))
 }
 
-// Grows in the direction of the leg. Marbles don't overlap, so of two that a leg hits, it touches
-// first the one that it draws level with first.
+// Grows in the direction of the leg. Of two marbles that a leg hits, it touches first the one that
+// it draws level with first, as contact.stet proves.
 fn progress(leg: Leg, marble: Spot) -> Int { marble.x * leg.heading.x + marble.y * leg.heading.y }
 
 // A shot that isn't called unfair follows its course clear of the corners, plainly misses every
@@ -167,12 +167,13 @@ pub spec fn keeps_away(leg: Leg, spot: Spot, quarters: Int) -> Bool {
 
 pub spec fn plainly_misses(leg: Leg, marble: Spot) -> Bool { keeps_away(leg, marble, 3) }
 
-// Some point of the leg is within a quarter of a square of the marble's center.
 pub spec fn plainly_hits(leg: Leg, marble: Spot) -> Bool {
-  any time: Fraction {
-    is_during(leg, time)
-      and 16 * distance_squared_at(leg, marble, time) <= time.bottom * time.bottom
-  }
+  any time: Fraction { is_during(leg, time) and is_well_inside(leg, marble, time) }
+}
+
+// The shot is within a quarter of a square of the marble's center.
+pub spec fn is_well_inside(leg: Leg, marble: Spot, time: Fraction) -> Bool {
+  16 * distance_squared_at(leg, marble, time) <= time.bottom * time.bottom
 }
 
 pub spec fn keeps_from_corners(yard: Yard, leg: Leg) -> Bool {
