@@ -3,7 +3,7 @@
 import random { Rng }
 import ./puzzle { Puzzle }
 import ./shot { Scene, Shot }
-import ./yard { Spot, Yard }
+import ./yard { Spot, Yard, goes_clockwise }
 
 // With more bounces or aims than these, the smallest yard has hardly any fair layouts.
 pub type Bounces = Int where 1 <= it <= 5
@@ -15,6 +15,8 @@ pub const usual_attempts = 5_000
 
 // Returns none if the search gives up.
 pub fn make(recipe: Recipe, max_attempts: Size = usual_attempts) -> Puzzle? {
+  claim if result is some(made) { is_as_asked(made, recipe) }
+
   var rng = random.new(recipe.seed)
   for _ in 0..max_attempts {
     if attempt(recipe, edit rng) is some(made) { return made }
@@ -24,19 +26,24 @@ pub fn make(recipe: Recipe, max_attempts: Size = usual_attempts) -> Puzzle? {
 }
 
 fn attempt(recipe: Recipe, edit rng: Rng) -> Puzzle? {
+  claim if result is some(made) { is_as_asked(made, recipe) }
+
   var spots = recipe.yard.inner_spots()
   rng.shuffle(edit spots)
   var scene = try empty_scene(recipe, spots)
 
-  // The aims that would score come first. One is the answer, and the rest make the best decoys.
-  var candidates = usable_aims(scene)
-  rng.shuffle(edit candidates)
-  candidates.sort_by(aim => not puzzle.scores_unblocked(scene, aim))
+  candidates = ranked_aims(scene, edit rng)
   answer = try candidates.first()
   if not puzzle.scores_unblocked(scene, answer) { return none }
 
   var decoys = List<Spot>()
-  for aim in candidates[1..] {
+  for tried, aim in candidates[1..] {
+    invariant follows_recipe(scene, recipe) and decoys.size + 1 < recipe.aims
+    invariant decoys.all_distinct(decoy => decoy)
+    invariant every decoy in decoys {
+      any i in 1..tried + 1 { candidates[i] == decoy }
+    }
+
     rng.shuffle(edit spots)
     decoys.push(aim)
     if not spoil(edit scene, answer, decoys, spots) { _ = decoys.pop() }
@@ -45,13 +52,39 @@ fn attempt(recipe: Recipe, edit rng: Rng) -> Puzzle? {
 
   if decoys.size + 1 < recipe.aims { return none }
 
-  // The aims go clockwise, so that a letter says nothing about the answer.
-  aims = recipe.yard.wall_spots().filter(aim => aim == answer or decoys.has(aim))
-  puzzle.check(scene, aims) catch _ { none }
+  puzzle.check(scene, lettered(scene.yard, answer, decoys)) catch _ { none }
+}
+
+// The aims that would score come first. One is the answer, and the rest make the best decoys.
+fn ranked_aims(scene: Scene, edit rng: Rng) -> List<Spot> {
+  claim result.all_distinct(aim => aim) and every aim in result { scene.yard.wall_spots().has(aim) }
+
+  var aims = usable_aims(scene)
+  spec usable = aims
+  rng.shuffle(edit aims)
+  aims.sort_by(aim => not puzzle.scores_unblocked(scene, aim))
+  proof permutation_distinct(usable, aims, aim => aim)
+  aims
+}
+
+// The aims go clockwise, so that their order doesn't depend on which is the answer.
+fn lettered(yard: Yard, answer: Spot, decoys: [Spot]) -> List<Spot> {
+  proved require decoys.all_distinct(decoy => decoy), not decoys.has(answer)
+  proved require yard.wall_spots().has(answer),
+    every decoy in decoys { yard.wall_spots().has(decoy) }
+
+  claim goes_clockwise(yard, result) and result.size == decoys.size + 1
+
+  aims = yard.wall_spots().filter(aim => aim == answer or decoys.has(aim))
+  proof pigeonhole(aims, aim => aim, decoys + [answer])
+  proof pigeonhole(decoys + [answer], aim => aim, aims)
+  aims
 }
 
 // Puts the shooter on the first spot, and the target where the most aims would score.
 fn empty_scene(recipe: Recipe, spots: [Spot]) -> Scene? {
+  claim if result is some(scene) { follows_recipe(scene, recipe) }
+
   shooter = try spots.first()
   scenes = spots.filter(target => target.distance_squared(shooter) >= 3 * 3).map(target => Scene {
     yard: recipe.yard,
@@ -67,12 +100,16 @@ fn empty_scene(recipe: Recipe, spots: [Spot]) -> Scene? {
 }
 
 fn usable_aims(scene: Scene) -> List<Spot> {
+  claim goes_clockwise(scene.yard, result)
+
   scene.yard.wall_spots().filter(aim => puzzle.can_aim(scene, aim))
 }
 
 // Tries to stop the last decoy, if need be with a new blocker on the first of `spots` that will do.
 // Returns false, and changes nothing, if that would upset the answer or another decoy.
 fn spoil(edit scene: Scene, answer: Spot, decoys: [Spot], spots: [Spot]) -> Bool {
+  claim scene == Scene { ..old scene, blockers: scene.blockers }
+
   if only_answer_scores(scene, answer, decoys) { return true }
 
   for spot in spots {
@@ -94,4 +131,15 @@ fn is_free(scene: Scene, spot: Spot) -> Bool {
 fn only_answer_scores(scene: Scene, answer: Spot, decoys: [Spot]) -> Bool {
   decoys.reversed().all(aim => puzzle.is_spoiled(shot.follow(scene, aim)))
     and shot.follow(scene, answer).ending is :scored
+}
+
+pub spec fn is_as_asked(made: Puzzle, recipe: Recipe) -> Bool {
+  follows_recipe(made.scene, recipe)
+    and made.shots.size == recipe.aims
+    and goes_clockwise(recipe.yard, made.shots.map(each => each.aim))
+}
+
+pub spec fn follows_recipe(scene: Scene, recipe: Recipe) -> Bool {
+  (across, up) = (scene.target.x - scene.shooter.x, scene.target.y - scene.shooter.y)
+  scene.yard == recipe.yard and scene.bounces == recipe.bounces and across * across + up * up >= 9
 }

@@ -54,6 +54,8 @@ pub fn Yard.inner_spots(self) -> List<Spot> {
 
 // Lists the spots on the walls, clockwise from the top left corner.
 pub fn Yard.wall_spots(self) -> List<Spot> {
+  claim goes_clockwise(self, result)
+
   var spots = List<Spot>()
   for x in 1..@width { spots.push(Spot { x, y: @height }) }
   for y in reverse 1..@height { spots.push(Spot { x: @width, y }) }
@@ -73,6 +75,24 @@ pub fn Yard.image(self, spot: Spot, tile: Tile) -> Spot {
 // Every second copy is the other way around.
 fn mirrored(position: Int, side: Side, copies: Int) -> Int {
   if copies % 2 == 0 { copies * side + position } else { (copies + 1) * side - position }
+}
+
+// How far a spot on the walls is from the top left corner, going clockwise along them.
+pub spec fn steps_clockwise(yard: Yard, spot: Spot) -> Int {
+  steps = spot.x + (yard.height - spot.y)
+  if spot.y == yard.height or spot.x == yard.width {
+    steps
+  } else {
+    2 * (yard.width + yard.height) - steps
+  }
+}
+
+pub spec fn goes_clockwise(yard: Yard, spots: [Spot]) -> Bool {
+  every i in 0..spots.size {
+    every j in 0..i {
+      steps_clockwise(yard, spots[j]) < steps_clockwise(yard, spots[i])
+    }
+  }
 }
 
 // Where a position appears along one axis, this many copies away.
