@@ -21,6 +21,28 @@ Options is cli.Cli
 // A new seed is short enough to copy from a printed page.
 const fresh_seeds = 1_000_000
 
+// Both pages are drawn from the puzzle that was made for the recipe in their footers.
+claim before sheet.draw(recipe, scene, aims) {
+  any maker.make(asked, _) returned some(made) {
+    asked == recipe and made.scene == scene and made.shots.map(each => each.aim) == aims
+  }
+}
+
+claim before key.draw(recipe, solved) {
+  any maker.make(asked, _) returned some(made) { asked == recipe and made == solved }
+}
+
+// One puzzle is made, from the options that were given.
+claim before maker.make(recipe, _) {
+  not maker.make called and any cli.read<Options>(_, _, _, _, _) returned options {
+    recipe.yard.width == options.width
+      and recipe.yard.height == options.height
+      and recipe.bounces == options.bounces
+      and recipe.aims == options.aims
+      and (options.seed is none or options.seed == recipe.seed)
+  }
+}
+
 fn main() -> u8 { make_pages(maker.usual_attempts) }
 
 // Returns the exit code.
