@@ -3,7 +3,7 @@
 // Time is counted so that a shot leaves the shooter at 0, and reaches its aim at 1.
 
 import ./fraction { Fraction }
-import ./yard { Spot, Tile, Wall, Yard, reflected }
+import ./yard { Spot, Tile, Wall, Yard, is_off_the_walls, is_on_a_wall, reflected }
 
 // How far a shot moves in one unit of time. It's never square on to a wall.
 pub data Heading { x: Int, y: Int } where x != 0 and y != 0
@@ -209,6 +209,55 @@ proof fn stays_between_walls(
 
 pub spec fn is_during(leg: Leg, time: Fraction) -> Bool {
   is_no_later(leg.start, time) and is_no_later(time, leg.end)
+}
+
+pub spec fn stays_in_yard(yard: Yard, leg: Leg) -> Bool {
+  every time: Fraction {
+    if is_during(leg, time) { is_in_yard(yard, leg, time) }
+  }
+}
+
+// A leg whose ends are in the yard doesn't leave it between them.
+proof fn ends_keep_it_in(yard: Yard, leg: Leg) {
+  about stays_in_yard(yard, leg)
+  claim if runs_to_wall(yard, leg) { stays_in_yard(yard, leg) }
+
+  prove every time: Fraction {
+    if runs_to_wall(yard, leg) and is_during(leg, time) { is_in_yard(yard, leg, time) }
+  } by {
+    stays_between_ends(leg.source.x, leg.heading.x, yard.width, leg.start, time, leg.end)
+    stays_between_ends(leg.source.y, leg.heading.y, yard.height, leg.start, time, leg.end)
+  }
+}
+
+proof fn stays_between_ends(
+  source: Int,
+  speed: Int,
+  side: Int,
+  start: Fraction,
+  time: Fraction,
+  end: Fraction,
+) {
+  require is_no_later(start, time), is_no_later(time, end)
+  require 0 <= source * start.bottom + speed * start.top <= side * start.bottom
+  require 0 <= source * end.bottom + speed * end.top <= side * end.bottom
+
+  claim 0 <= source * time.bottom + speed * time.top <= side * time.bottom
+}
+
+pub spec fn ends_at(leg: Leg, spot: Spot) -> Bool {
+  x_at(leg, leg.end) == spot.x * leg.end.bottom and y_at(leg, leg.end) == spot.y * leg.end.bottom
+}
+
+pub proof fn first_wall_is_the_aim(yard: Yard, shooter: Spot, aim: Spot, legs: [Leg]) {
+  require is_off_the_walls(yard, shooter),
+    is_on_a_wall(yard, aim),
+    is_course(yard, shooter, aim, legs)
+
+  claim ends_at(legs[0], aim)
+
+  prove runs_to_wall(yard, legs[0])
+  prove legs[0].end.top == legs[0].end.bottom
 }
 
 // This is multiplied by the square of the time's denominator.

@@ -1,9 +1,9 @@
 // A layout that has passed every rule. Only `check` can make one, and only one can be drawn.
 
 import ./contact { touches_no_other_first }
-import ./course
-import ./shot { Scene, Shot, is_true_account }
-import ./yard { Spot, Yard }
+import ./course { ends_at, stays_in_yard }
+import ./shot { Scene, Shot, can_be_ruled_in_full, is_true_account }
+import ./yard { Spot, is_off_the_walls, is_on_a_wall }
 
 // The shots are in the order of their aims, and `answer` is the position of the one that scores.
 pub type Puzzle {
@@ -19,6 +19,11 @@ pub type Puzzle {
   claim @shots.size >= 2
   claim every each in @shots { is_true_account(@scene, each) }
   claim every each in @shots { touches_no_other_first(@scene, each) }
+  claim every each in @shots { can_be_ruled_in_full(@scene, each.aim) }
+  claim every each in @shots { each.legs.size > 0 and ends_at(each.legs[0], each.aim) }
+  claim every each in @shots {
+    every leg in each.legs { stays_in_yard(@scene.yard, leg) }
+  }
   claim @answer < @shots.size and @shots[@answer].ending is :scored
   claim every i, each in @shots {
     if i != @answer { each.ending is :blocked(_) and each.legs.size > 1 }
@@ -51,6 +56,10 @@ pub fn check(scene: Scene, aims: [Spot]) -> Puzzle {
 
   prove every each in shots { touches_no_other_first(scene, each) } by {
     contact.ends_on_first_marble(scene, each)
+  }
+
+  prove every each in shots { ends_at(each.legs[0], each.aim) } by {
+    course.first_wall_is_the_aim(scene.yard, scene.shooter, each.aim, each.legs)
   }
 
   Puzzle { scene, shots, answer }
@@ -106,15 +115,5 @@ pub spec fn has_room(scene: Scene) -> Bool {
     }
 }
 
-pub spec fn is_off_the_walls(yard: Yard, spot: Spot) -> Bool {
-  1 <= spot.x <= yard.width - 1 and 1 <= spot.y <= yard.height - 1
-}
-
 // It takes at least two steps along the grid's lines to get from one spot to the other.
 pub spec fn is_clear_of(a: Spot, b: Spot) -> Bool { (a.x - b.x).abs() + (a.y - b.y).abs() >= 2 }
-
-// A corner doesn't count.
-pub spec fn is_on_a_wall(yard: Yard, spot: Spot) -> Bool {
-  ((spot.x == 0 or spot.x == yard.width) and 0 < spot.y < yard.height)
-    or ((spot.y == 0 or spot.y == yard.height) and 0 < spot.x < yard.width)
-}

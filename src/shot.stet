@@ -64,6 +64,7 @@ pub fn follow(scene: Scene, aim: Spot) -> Shot {
   require scene.yard.is_inside(scene.shooter), course.is_slanted(scene.shooter, aim)
 
   claim result.aim == aim and is_true_account(scene, result)
+  claim if result.ending is not :unfair(_) { can_be_ruled_in_full(scene, aim) }
 
   // These look at the whole course, since a pupil may rule it all before looking at the marbles.
   legs = course.plot(scene.yard, scene.shooter, aim, scene.bounces)
@@ -137,6 +138,17 @@ pub spec fn is_true_account(scene: Scene, shot: Shot) -> Bool {
       :missed => bounces == scene.bounces and misses_all(scene, last)
       :unfair(_) => true
     }
+}
+
+// Even past the marble that stops it, as far as the wall after its last bounce, the shot's course
+// keeps clear of the corners and is at most ten times as long as the way to its aim.
+pub spec fn can_be_ruled_in_full(scene: Scene, aim: Spot) -> Bool {
+  any legs: List<Leg> {
+    is_course(scene.yard, scene.shooter, aim, legs)
+      and legs.size == scene.bounces + 1
+      and legs[scene.bounces].end.top <= 10 * legs[scene.bounces].end.bottom
+      and every leg in legs { keeps_from_corners(scene.yard, leg) }
+  }
 }
 
 pub spec fn misses_all(scene: Scene, leg: Leg) -> Bool {

@@ -77,6 +77,16 @@ fn mirrored(position: Int, side: Side, copies: Int) -> Int {
   if copies % 2 == 0 { copies * side + position } else { (copies + 1) * side - position }
 }
 
+pub spec fn is_off_the_walls(yard: Yard, spot: Spot) -> Bool {
+  1 <= spot.x <= yard.width - 1 and 1 <= spot.y <= yard.height - 1
+}
+
+// A corner doesn't count.
+pub spec fn is_on_a_wall(yard: Yard, spot: Spot) -> Bool {
+  ((spot.x == 0 or spot.x == yard.width) and 0 < spot.y < yard.height)
+    or ((spot.y == 0 or spot.y == yard.height) and 0 < spot.x < yard.width)
+}
+
 // How far a spot on the walls is from the top left corner, going clockwise along them.
 pub spec fn steps_clockwise(yard: Yard, spot: Spot) -> Int {
   steps = spot.x + (yard.height - spot.y)
