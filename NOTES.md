@@ -10,6 +10,9 @@
   target too soon.
 - **How large may a puzzle be?** The spec gives no limits. The largest yard is what fits on A4. The
   other limits are about where the smallest yard runs out of fair layouts.
+- **Should every letter be the answer equally often?** Taken as no: with many aims in a small yard,
+  some are far likelier than others (see README.md). Evening them out would take another search or
+  another lettering, and either would give the sheets that are already printed the wrong keys.
 
 ## Rules that must always hold
 
@@ -20,7 +23,8 @@
 4. Every hit and every miss is plain enough to judge with a pencil and ruler.
 5. The straight line in the key is the bouncing path, seen in the mirrored yards.
 6. The puzzle sheet doesn't give the answer away.
-7. The same options and seed make the same puzzle.
+7. The same options and seed make the same puzzle, in later versions too, since a printed sheet's
+   footer is the way back to its key.
 
 ## Other rules
 
@@ -32,6 +36,7 @@
   even if a marble stops it sooner. That course is at most ten times as long as the way to its aim,
   since a slip of the ruler grows with the distance.
 - The target is at least three squares from the shooter.
+- At least one wrong aim would score if the blockers were taken away.
 - Aims are lettered clockwise from the top left corner.
 - `--out` and `--key` replace files that are already there. If they name the same file, it gets the
   puzzle, and the command fails without writing the key.

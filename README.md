@@ -26,6 +26,14 @@ Build it with `stet build`, which writes tmp/main.
 Each page's footer has the options that make it again, so you can get a key later. The exit code is 1
 if the search finds no fair layout, 2 for a wrong option, and 3 if a page can't be written.
 
+## Guessing
+
+With the default options, each letter is the answer about as often as any other. That isn't so with
+all options, least of all with many aims in a small yard. Every combination was tried once with seeds
+0 to 399. The most uneven was `--width 8 --height 9 --bounces 5 --aims 8`, where C was the answer 120
+times and D 4 times, against an even share of 50. Tests repeat the count for the defaults, and for the
+four most uneven combinations, where no letter may win more than 3 times in 10.
+
 ## What's proved
 
 For every shot in every puzzle, before it's drawn:
@@ -47,7 +55,6 @@ what's proved is that a layout which passes that check has these properties.
 Checked on every run, and tested: marbles don't touch, aims are different points on the walls, no shot
 is too long to rule, and at least one wrong aim would score without the blockers.
 
-Only tested: the drawing and wording of both pages, that the puzzle page doesn't show the answer, that
-no letter is a good guess, that a seed repeats its puzzle, and that the search succeeds. test/solve.py
+Only tested: the drawing and wording of both pages, that the puzzle page doesn't show the answer, that a seed repeats its puzzle, and that the search succeeds. test/solve.py
 measures 210 puzzles from their SVG, solves them with its own exact arithmetic, and compares each
 key's paths, mirrored marbles and fractions with what it found.

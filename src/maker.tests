@@ -21,7 +21,7 @@ test "a seed repeats its puzzle, and another seed makes another" {
   expect made(usual(1)).scene != made(usual(2)).scene
 }
 
-test "no letter is a good guess" {
+test "with the default options, no letter is a good guess" {
   set_time_limit(120s)
   var wins = [0; 5]
   for seed in 0..200 { wins[made(usual(u64(seed))).answer] += 1 }
