@@ -46,6 +46,8 @@ pub proof fn ends_on_first_marble(scene: Scene, fired: Shot) {
   last = fired.legs[fired.legs.size - 1]
   marble = if fired.ending is :blocked(blocker) { blocker } else { scene.target }
   centers_give_the_order(last, marble, scene.target)
+
+  // The same goes for each blocker.
   prove every other in scene.blockers {
     if other != marble { is_reached_before(last, marble, other) }
   } by {
@@ -103,9 +105,7 @@ proof fn within_a_quarter(dx: Int, dy: Int, x: Int, y: Int, scale: Int) {
   claim 4 * (dx * x + dy * y) <= (dx * dx + dy * dy) * scale
 
   (u, v) = (dx * scale - 4 * x, dy * scale - 4 * y)
-  prove dx * dx + dy * dy >= 1
   prove u * u + v * v >= 0
-  prove 8 * (dx * x + dy * y) * scale <= 2 * (dx * dx + dy * dy) * scale * scale
 }
 
 proof fn three_quarters_short(dx: Int, dy: Int, x: Int, y: Int, scale: Int) {
@@ -113,9 +113,7 @@ proof fn three_quarters_short(dx: Int, dy: Int, x: Int, y: Int, scale: Int) {
   claim 16 * (x * x + y * y) >= 9 * (scale * scale)
 
   (u, v) = (3 * dx * scale + 4 * x, 3 * dy * scale + 4 * y)
-  prove dx * dx + dy * dy >= 1
   prove u * u + v * v >= 0
-  prove 16 * (x * x + y * y) >= 9 * (dx * dx + dy * dy) * (scale * scale)
 }
 
 proof fn was_no_farther(start: Int, speed: Int, whole: Int, time: Fraction, later: Fraction) {

@@ -257,7 +257,6 @@ pub proof fn first_wall_is_the_aim(yard: Yard, shooter: Spot, aim: Spot, legs: [
   claim ends_at(legs[0], aim)
 
   prove runs_to_wall(yard, legs[0])
-  prove legs[0].end.top == legs[0].end.bottom
 }
 
 // This is multiplied by the square of the time's denominator.

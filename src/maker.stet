@@ -60,10 +60,8 @@ fn ranked_aims(scene: Scene, edit rng: Rng) -> List<Spot> {
   claim result.all_distinct(aim => aim) and every aim in result { scene.yard.wall_spots().has(aim) }
 
   var aims = usable_aims(scene)
-  spec usable = aims
   rng.shuffle(edit aims)
   aims.sort_by(aim => not puzzle.scores_unblocked(scene, aim))
-  proof permutation_distinct(usable, aims, aim => aim)
   aims
 }
 

@@ -91,10 +91,6 @@ fn is_roomy(scene: Scene) -> Bool {
   spots.extend(scene.blockers)
   prove every i, blocker in scene.blockers { spots[i + 2] == blocker }
   for i, spot in spots {
-    invariant every k in 0..i {
-      is_off_the_walls(scene.yard, spots[k]) and every j in 0..k { is_clear_of(spots[k], spots[j]) }
-    }
-
     if not scene.yard.is_inside(spot) { return false }
     if not spots[..i].all(other => are_apart(spot, other)) { return false }
   }
