@@ -36,25 +36,56 @@ four most uneven combinations, where no letter may win more than 3 times in 10.
 
 ## What's proved
 
-For every shot in every puzzle, before it's drawn:
+Whenever a page is drawn, it's from the one puzzle that was made for the options, and these hold.
 
-- It leaves the shooter toward its aim, stays in the yard, and leaves each wall at the angle at which
-  it came in.
-- It keeps at least half a square from every corner.
+The layout:
+
+- It has the yard, the number of bounces and the number of aims that were asked for.
+- The shooter and the marbles are at least a square from the walls, and no two of them are on the same
+  or neighboring spots, except diagonally. The target is at least three squares from the shooter.
+- The aims are different points on the walls, in clockwise order from the top left corner, and none is
+  a corner.
+
+Each shot:
+
+- It leaves the shooter, first meets a wall at its aim, stays in the yard, and leaves each wall at the
+  angle at which it came in.
+- As far as the wall after its last allowed bounce, even if a marble stops it sooner, it keeps at least
+  half a square from every corner, and is at most ten times as long as the way to its aim.
 - The answer hits the target after exactly the stated number of bounces. Every other shot hits a
-  blocker, after at least one bounce. In each case, that's the first marble on its way.
+  blocker, after at least one bounce.
+- That's the first marble on its way: until the shot is a quarter of a square inside it, it stays at
+  least a quarter of a square outside every other marble.
 - On each leg that it travels, it passes every marble at least a quarter of a square inside or outside
   the edge.
-- Seen in the mirrored copies, all of its legs lie on the line from the shooter through the aim.
+- Seen in the mirrored copies, all of the legs that it travels lie on the line from the shooter through
+  the aim.
 
-The search isn't proved to find such a layout. Each one that it proposes is checked on every run, and
-what's proved is that a layout which passes that check has these properties.
+The proofs stop in two places. The search isn't proved to find a layout, nor the check to accept a good
+one: each layout that's proposed is checked on every run, and what's proved is that one which passes has
+these properties. And they end where drawing begins, so they say nothing of what's in the SVG, or of
+saving it.
 
 ## What's only checked or tested
 
-Checked on every run, and tested: marbles don't touch, aims are different points on the walls, no shot
-is too long to rule, and at least one wrong aim would score without the blockers.
+Checked on every run, and tested: at least one wrong aim would score without the blockers. An overflow
+in the arithmetic would also be caught at run time, and stop the program.
 
-Only tested: the drawing and wording of both pages, that the puzzle page doesn't show the answer, that a seed repeats its puzzle, and that the search succeeds. test/solve.py
-measures 210 puzzles from their SVG, solves them with its own exact arithmetic, and compares each
-key's paths, mirrored marbles and fractions with what it found.
+Checked by the compiler, from the limits in package.stet: the code that draws the puzzle page can't call
+the code that follows a shot or finds the answer, and only main can draw a fresh seed or read the clock.
+
+Only tested:
+
+- **Both pages.** test/solve.py measures 210 puzzles from their SVG, and solves them with its own exact
+  arithmetic. It checks each sheet's grid, letters, legend and footer, and compares each key's paths,
+  mirrored marbles, bounce labels, fractions and footer with what it found. Nothing tests the sheet's
+  instructions or its small diagram of a bounce.
+- **That the puzzle page doesn't show the answer.** No aim is drawn differently from another, and the
+  page around the yard is the same whichever letter wins.
+- **That the search succeeds, and that a seed keeps its puzzle.** test/every_recipe.py makes one puzzle
+  for each of the 2,835 combinations of options, and checks that none has changed.
+- **Saving, and the exit codes.** No options are known that make the search give up, so the test of exit
+  code 1 allows it one attempt in place of 5,000.
+- **How often each letter wins,** as far as Guessing says.
+
+`stet prove` checks the proofs, and `stet test --scripts` runs the tests. The scripts need python3.
