@@ -85,6 +85,14 @@ test "the key never takes the puzzle's place" with scenarios {
   })
 }
 
+test "naming an old file for both pages leaves it as it was" with scenarios {
+  with_tool(() => {
+    scenarios.write_file("k.svg", "last week's key")
+    expect run_command("--out k.svg --key k.svg").exit_code == 2
+    expect read_file("k.svg") == "last week's key"
+  })
+}
+
 test "a page that can't be saved is reported" with scenarios {
   with_tool(() => {
     lost_puzzle = run_command("--out nowhere/p.svg --key k.svg")
