@@ -38,5 +38,7 @@
 - The target is at least three squares from the shooter.
 - At least one wrong aim would score if the blockers were taken away.
 - Aims are lettered clockwise from the top left corner.
-- `--out` and `--key` replace files that are already there. If they name the same file, it gets the
-  puzzle, and the command fails without writing the key.
+- `--out` and `--key` replace files that are already there. If the two pages would go to one file, by
+  any names or by redirection, the command is refused and the file is left as it was. If that file
+  is new, it gets the puzzle first. Without `--out`, `--key /dev/stdout` may print the key after the
+  puzzle, to a pipe or a terminal.

@@ -3,6 +3,7 @@ stet 55 sha384:26ddffcae810c9e652173bd82c143449b901fbec22662ef3d37be99e9c436ea6b
 // All that this program may access. If its code needs more, stet check says what to add.
 limits src/main.stet
   may edit $--out, $--key
+  may read args, /dev/stdout  // to see whether two of them are the same file
 
   // The code that draws the pupil's page can't ask where a shot goes, or which aim scores.
   only src/shot may use src/course.plot

@@ -48,6 +48,8 @@ fn main() -> u8 { make_pages(maker.usual_attempts) }
 // Returns the exit code.
 fn make_pages(max_attempts: Size) -> u8 {
   options = cli.read<Options>("bank-shot") catch e { return cli.report(e) }
+  if refuse_shared_file(options) is some(code) { return code }
+
   recipe = Recipe {
     yard: Yard { width: options.width, height: options.height },
     bounces: options.bounces,
@@ -65,16 +67,30 @@ fn make_pages(max_attempts: Size) -> u8 {
 
   key_file = options.key else return 0
 
-  // This comes after the puzzle is saved, since two names can only be compared once there's a file.
-  {
-    if options.out is some(out) and io.is_same_file(out.path(), key_file.path()) {
-      return io.report(2, "bank-shot: --out and --key are the same file, so the key wasn't saved")
-    }
+  // If the puzzle's file is new, it couldn't be recognized under another name until now.
+  if refuse_shared_file(options) is some(code) { return code }
 
-    io.save_or_print(key_file.path(), add => add(key.draw(recipe, made)))
-  } catch e {
+  io.save_or_print(key_file.path(), add => add(key.draw(recipe, made))) catch e {
     return io.report(3, "bank-shot: can't write the key: {e}")
   }
 
   0
+}
+
+// Returns none if each page has a place of its own, or else says why not and returns the exit code.
+fn refuse_shared_file(options: Options) -> u8? {
+  key_file = try options.key
+  is_shared = share_a_file(options.out, key_file) catch e {
+    return io.report(3, "bank-shot: can't write the pages: {e}")
+  }
+
+  if not is_shared { return none }
+  io.report(2, "bank-shot: the puzzle and its key can't go to the same file")
+}
+
+fn share_a_file(out: cli.File?, key_file: cli.File) -> Bool {
+  if out is some(file) { return io.is_same_file(file.path(), key_file.path()) }
+
+  // The key may follow a printed puzzle down a pipe or a terminal, since that loses neither.
+  io.is_same_file("/dev/stdout", key_file.path()) and io.stat(key_file.path())?.kind == :file
 }

@@ -78,7 +78,7 @@ test "the key never takes the puzzle's place" with scenarios {
   with_tool(() => {
     expect run_command("--seed 7 --out p.svg --key ./p.svg") == CommandResult {
       exit_code: 2,
-      stderr: "bank-shot: --out and --key are the same file, so the key wasn't saved\n",
+      stderr: "bank-shot: the puzzle and its key can't go to the same file\n",
     }
 
     expect read_file("p.svg") == run_command("--seed 7").stdout
