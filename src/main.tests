@@ -13,6 +13,13 @@ test "it prints a puzzle that follows the options" with scenarios {
   })
 }
 
+test "the sheet says that a shot keeps going down after a side wall" with scenarios {
+  with_tool(() => {
+    expect run_command("--seed 7").stdout
+      .contains(">At the right wall, 3 right for 4 down becomes 3 left for 4 down.<")
+  })
+}
+
 test "the usual puzzle has 2 bounces and 5 aims, in a yard of 12 by 10" with scenarios {
   with_tool(() => {
     expect run_command("--seed 7")
