@@ -142,11 +142,43 @@ def expect_path(picture, points):
     expect_near(picture.path(), [end for leg in zip(points, points[1:]) for end in leg])
 
 
+def read_step(words):
+    across, side, along, way = re.fullmatch(r"(\d) (left|right) for (\d) (up|down)", words).groups()
+    return int(across) * (1 if side == "right" else -1), int(along) * (1 if way == "up" else -1)
+
+
+def expect_true_examples(sheet):
+    """Each worked bounce is what a shot does at the wall that it names, and one is drawn."""
+    examples = {}
+    for line in filter(re.compile(r"\d").search, texts(groups(sheet, "legend")[0])):
+        parts = re.fullmatch(r"At the (\w+) wall, (.*) becomes (.*)\.", line)
+        assert parts, f"an example doesn't say which wall it's true of: {line}"
+        coming, going = examples[parts[1]] = read_step(parts[2]), read_step(parts[3])
+        foot = {"left": (0, 10), "right": (20, 10), "bottom": (10, 0), "top": (10, 20)}[parts[1]]
+        start = tuple(Fraction(end - step) for end, step in zip(foot, coming))
+        _, bounce, end = roll((20, 20), start, foot, 1)
+        onward = (foot[0] + going[0], foot[1] + going[1])
+        assert bounce == foot and approach(bounce, end, onward)[1] == 0, f"it's untrue: {line}"
+    assert examples.keys() & {"left", "right"} and examples.keys() & {"bottom", "top"}
+
+    # The diagram's wall is below its grid, and its arrow's two barbs are on the way out.
+    [diagram] = groups(sheet, "diagram")
+    columns = sorted({Fraction(line.get("x1")) for line in groups(diagram, "grid")[0]})
+    picture = Picture(diagram, diagram.find(SVG + "rect"), columns[1] - columns[0])
+    solid = [line for line in diagram.findall(SVG + "line") if line.get("stroke-dasharray") == "none"]
+    (foot, start), (same_foot, end), *barbs = map(picture.ends, solid)
+    assert foot == same_foot and foot[1] == picture.size[1] and [tip for tip, _ in barbs] == [end] * 2
+    steps = tuple((b[0] - a[0], b[1] - a[1]) for a, b in [(start, foot), (foot, end)])
+    assert steps == examples["bottom"], "the diagram isn't the example"
+    assert texts(diagram) == [str(abs(length)) for x, y in steps for length in (y, x)]
+
+
 class Solution:
     def __init__(self, sheet):
         expect_on_a4(sheet, 210, 297)
         assert not groups(sheet, "path"), "the sheet shows a path"
         expect_no_hint(sheet)
+        expect_true_examples(sheet)
         [yard] = groups(sheet, "yard")
         picture = Picture(yard, groups(yard, "floor")[0][0], SQUARE_MM)
         for marble in groups(yard, "target") + groups(yard, "blocker"):
