@@ -69,19 +69,24 @@ fn legend(left: Place) -> Html {
     scenery.blocker(left.moved(60.0, 0.0), 6.0),
     svg.text(left.moved(65.0, 1.3), "blocking marble", body),
     svg.text(
-      left.moved(0.0, 12.0),
+      left.moved(0.0, 10.5),
       "A wall is a mirror: a shot leaves it at the angle at which it came in.",
       body,
     ),
     svg.text(
-      left.moved(0.0, 17.5),
-      "If it came in 3 across for 4 down, it goes out 3 across for 4 up.",
+      left.moved(0.0, 16.0),
+      "At the bottom wall, 3 right for 4 down becomes 3 right for 4 up.",
+      body,
+    ),
+    svg.text(
+      left.moved(0.0, 21.5),
+      "At the right wall, 3 right for 4 down becomes 3 left for 4 down.",
       body,
     ),
   ])
 }
 
-// Shows the bounce that the legend describes, which lands at `foot`.
+// Shows the legend's bounce off the bottom wall, which lands at `foot`.
 fn bounce_diagram(foot: Place) -> Html {
   view = View { origin: foot, square: 5.5 }
   path = Pen { color: scenery.aim_color, width: 0.5 }
