@@ -16,6 +16,14 @@ RADIUS = Fraction(1, 2)
 MARGIN = Fraction(1, 4)
 LETTERS = "ABCDEFGH"
 
+# This solver relies on these, so a pupil has to be told them.
+RULES = [
+    "Rule a line from the shooter to a lettered dot",
+    "That dot is bounce 1.",
+    "The shot is as thin as your line, and stops at the first marble that it touches.",
+    "a shot leaves it at the angle at which it came in.",
+]
+
 
 def groups(node, name):
     return [group for group in node.iter(SVG + "g") if group.get("class") == name]
@@ -80,12 +88,23 @@ class Picture:
 
     def path(self):
         [path] = groups(self.node, "path")
+        assert all(float(line.get("stroke-width")) >= 0.2 for line in path), "it's too thin to print"
         return [end for line in path for end in self.ends(line)]
 
     def expect_marbles_to_scale(self):
         for marble in groups(self.node, "target") + groups(self.node, "blocker"):
             radius = max(Fraction(circle.get("r")) for circle in marble)
             assert abs(radius - RADIUS * self.square) < ROUNDING_MM, "a marble isn't one square wide"
+            assert all(circle.get("stroke") == "none" for circle in marble), "an outline enlarges it"
+
+    def expect_walls(self):
+        """The walls are a slab under the floor, which shows equally on all four sides."""
+        slab = self.node.find(SVG + "rect")
+        x, y, width, height = numbers(slab, "x", "y", "width", "height")
+        (left, top), (right, bottom) = self.point(x, y), self.point(x + width, y + height)
+        shown = [-left, -bottom, right - self.size[0], top - self.size[1]]
+        assert min(shown) > 0.1 and max(shown) - min(shown) < 0.05, "a wall is missing or out of place"
+        assert slab.get("fill") not in ("none", "white", groups(self.node, "floor")[0][0].get("fill"))
 
     def is_inside(self, point):
         return all(0 < value < side for value, side in zip(point, self.size))
@@ -179,10 +198,13 @@ class Solution:
         assert not groups(sheet, "path"), "the sheet shows a path"
         expect_no_hint(sheet)
         expect_true_examples(sheet)
+        assert all(rule in " ".join(texts(sheet)) for rule in RULES), "a rule isn't stated"
         [yard] = groups(sheet, "yard")
         picture = Picture(yard, groups(yard, "floor")[0][0], SQUARE_MM)
         for marble in groups(yard, "target") + groups(yard, "blocker"):
             assert max(Fraction(circle.get("r")) for circle in marble) == RADIUS * SQUARE_MM
+        picture.expect_marbles_to_scale()
+        picture.expect_walls()
 
         self.size = picture.size
         self.bounces = int(re.search(r"exactly (\d+) bounce", " ".join(texts(sheet)))[1])
@@ -243,6 +265,8 @@ class Solution:
         [legend] = groups(sheet, "legend")
         named = {piece.get("class"): name.text for piece, name in zip(legend[0:6:2], legend[1:6:2])}
         assert named == {"shooter": "shooter", "target": "target", "blocker": "blocking marble"}
+        across = [float(shape.get("x") or shape[0].get("cx")) for shape in legend[:6]]
+        assert across == sorted(across), "a picture is beside the wrong name"
 
     def expect_yard(self, node, letter):
         floor = groups(node, "floor")[0][0]
@@ -250,6 +274,7 @@ class Solution:
         expect_near(picture.centers("target") + picture.centers("blocker"), [self.target] + self.blockers)
         expect_near(picture.centers("shooter"), [self.shooter])
         picture.expect_marbles_to_scale()
+        picture.expect_walls()
         expect_path(picture, self.paths[letter])
         return picture
 
