@@ -28,6 +28,7 @@ pub type Puzzle {
   claim every i, each in @shots {
     if i != @answer { each.ending is :blocked(_) and each.legs.size > 1 }
   }
+  claim any each in @shots { each.ending is :blocked(_) and would_score(@scene, each.aim) }
 
 pub type Rejection =
   | crowded  // The shooter or a marble is outside the yard, or too near another.
@@ -52,7 +53,9 @@ pub fn check(scene: Scene, aims: [Spot]) -> Puzzle {
     if i != answer and not is_spoiled(each) { fail Rejection.unspoiled }
   }
 
-  if aims.count(aim => scores_unblocked(scene, aim)) < 2 { fail Rejection.no_rival }
+  if not shots.any(each => is_spoiled(each) and scores_unblocked(scene, each.aim)) {
+    fail Rejection.no_rival
+  }
 
   prove every each in shots { touches_no_other_first(scene, each) } by {
     contact.ends_on_first_marble(scene, each)
@@ -74,6 +77,8 @@ pub fn is_spoiled(wrong: Shot) -> Bool { wrong.ending is :blocked(_) and wrong.l
 
 // Whether the aim would score if the blockers were taken away.
 pub fn scores_unblocked(scene: Scene, aim: Spot) -> Bool {
+  claim if result { would_score(scene, aim) }
+
   shot.follow(Scene { ..scene, blockers: [] }, aim).ending is :scored
 }
 
@@ -96,6 +101,15 @@ fn is_roomy(scene: Scene) -> Bool {
   }
 
   true
+}
+
+// With no blockers in the yard, this aim would hit the target after the stated number of bounces.
+pub spec fn would_score(scene: Scene, aim: Spot) -> Bool {
+  any fired: Shot {
+    fired.aim == aim
+      and fired.ending is :scored
+      and is_true_account(Scene { ..scene, blockers: [] }, fired)
+  }
 }
 
 // The shooter and the marbles are all clear of the walls, and of each other.
