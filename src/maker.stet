@@ -30,10 +30,10 @@ fn attempt(recipe: Recipe, edit rng: Rng) -> Puzzle? {
 
   var spots = recipe.yard.inner_spots()
   rng.shuffle(edit spots)
-  var scene = try empty_scene(recipe, spots)
+  var scene = empty_scene(recipe, spots)
 
   candidates = ranked_aims(scene, edit rng)
-  answer = try candidates.first()
+  answer = candidates[0]
   if not puzzle.scores_unblocked(scene, answer) { return none }
 
   var decoys = List<Spot>()
@@ -80,10 +80,10 @@ fn lettered(yard: Yard, answer: Spot, decoys: [Spot]) -> List<Spot> {
 }
 
 // Puts the shooter on the first spot, and the target where the most aims would score.
-fn empty_scene(recipe: Recipe, spots: [Spot]) -> Scene? {
-  claim if result is some(scene) { follows_recipe(scene, recipe) }
+fn empty_scene(recipe: Recipe, spots: [Spot]) -> Scene {
+  claim follows_recipe(result, recipe)
 
-  shooter = try spots.first()
+  shooter = spots[0]
   scenes = spots.filter(target => target.distance_squared(shooter) >= 3 * 3).map(target => Scene {
     yard: recipe.yard,
     shooter,
@@ -94,7 +94,7 @@ fn empty_scene(recipe: Recipe, spots: [Spot]) -> Scene? {
 
   scenes.max_by(scene => {
     min(usable_aims(scene).count(aim => shot.follow(scene, aim).ending is :scored), recipe.aims)
-  })
+  }) else panic("even the smallest yard has a spot three squares from the shooter")
 }
 
 fn usable_aims(scene: Scene) -> List<Spot> {
