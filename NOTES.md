@@ -13,6 +13,12 @@
 - **Should every letter be the answer equally often?** Taken as no: with many aims in a small yard,
   some are far likelier than others (see README.md). Evening them out would take another search or
   another lettering, and either would give the sheets that are already printed the wrong keys.
+- **May the layout hint at the answer, and may two seeds make the same puzzle?** Taken as yes: the aim
+  farthest from the blockers wins more than its share, and small yards repeat themselves (see
+  README.md). A search that avoided either would break rule 7, unless the footer named the search too.
+- **Must the puzzle and its key be saved together or not at all?** Taken as no: the puzzle is saved
+  first. If saving the key then fails, or the command is killed, an older key stays beside the new
+  puzzle, and only their footers show it. The alternative is to remove the old key first.
 
 ## Rules that must always hold
 
@@ -37,6 +43,8 @@
   since a slip of the ruler grows with the distance.
 - The target is at least three squares from the shooter.
 - At least one wrong aim would score if the blockers were taken away.
+- A blocker may be in no shot's way, if one that was placed later stops its shot sooner.
+- In the key's mirrored yards, a bounce's label may cover the edge of a marble where there's no room.
 - Aims are lettered clockwise from the top left corner.
 - `--out` and `--key` replace files that are already there. If the two pages would go to one file, by
   any names or by redirection, the command is refused and the file is left as it was. If that file

@@ -24,7 +24,8 @@ Build it with `stet build`, which writes tmp/main.
 | `--seed N` | Make the same puzzle again | a new one |
 
 Each page's footer has the options that make it again, so you can get a key later. The exit code is 1
-if the search finds no fair layout, 2 for a wrong option, and 3 if a page can't be written.
+if the search finds no fair layout, 2 for a wrong option, and 3 if a page can't be written. A closed pipe
+ends it quietly with 141.
 
 ## Guessing
 
@@ -34,6 +35,17 @@ all options, least of all with many aims in a small yard. Every combination was 
 times and D 4 times, against an even share of 50. Tests repeat the count for the defaults, and for the
 four most uneven combinations, where no letter may win more than 3 times in 10.
 
+The layout is a better clue than the letter, since blockers are put in the wrong aims' way. Small yards
+also have few layouts, so different seeds often make the same puzzle. These were counted once, with seeds
+1,000 to 4,999, and no test repeats them:
+
+| Options | A guess that needs no ruler | It wins | By luck | Different puzzles |
+|-|-|-|-|-|
+| the defaults | the aim farthest from any blocker | 34% | 20% | 3,911 |
+| `--bounces 1` | the same | 44% | 20% | 3,938 |
+| `--bounces 1 --aims 2` | the same | 87% | 50% | 2,375 |
+| `--bounces 4 --aims 8 --width 8 --height 8` | the aim farthest from any other | 61% | 13% | 171 |
+
 ## What's proved
 
 Whenever a page is drawn, it's from the one puzzle that was made for the options, and these hold.
@@ -41,10 +53,12 @@ Whenever a page is drawn, it's from the one puzzle that was made for the options
 The layout:
 
 - It has the yard, the number of bounces and the number of aims that were asked for.
-- The shooter and the marbles are at least a square from the walls, and no two of them are on the same
-  or neighboring spots, except diagonally. The target is at least three squares from the shooter.
+- The shooter and the marbles' centers are at least a square from the walls, and no two of them are on
+  the same or neighboring spots, except diagonally. The target's center is at least three squares from
+  the shooter.
 - The aims are different points on the walls, in clockwise order from the top left corner, and none is
   a corner.
+- At least one wrong aim would score if the blockers were taken away.
 
 Each shot:
 
@@ -68,8 +82,7 @@ saving it.
 
 ## What's only checked or tested
 
-Checked on every run, and tested: at least one wrong aim would score without the blockers. An overflow
-in the arithmetic would also be caught at run time, and stop the program.
+Checked on every run: an overflow in the arithmetic would stop the program.
 
 Checked by the compiler, from the limits in package.stet: the code that draws the puzzle page can't call
 the code that follows a shot or finds the answer, and only main can draw a fresh seed or read the clock.
@@ -77,15 +90,16 @@ the code that follows a shot or finds the answer, and only main can draw a fresh
 Only tested:
 
 - **Both pages.** test/solve.py measures 210 puzzles from their SVG, and solves them with its own exact
-  arithmetic. It checks each sheet's grid, letters, legend and footer, and compares each key's paths,
-  mirrored marbles, bounce labels, fractions and footer with what it found. Nothing tests the sheet's
-  instructions or its small diagram of a bounce.
+  arithmetic. It checks each sheet's walls, grid, letters, instructions, worked bounces, legend and
+  footer, and compares each key's paths, mirrored marbles, bounce labels, fractions and footer with what
+  it found. It reads the shapes and doesn't render them, so it can't tell if one hides another.
 - **That the puzzle page doesn't show the answer.** No aim is drawn differently from another, and the
   page around the yard is the same whichever letter wins.
 - **That the search succeeds, and that a seed keeps its puzzle.** test/every_recipe.py makes one puzzle
   for each of the 2,835 combinations of options, and checks that none has changed.
-- **Saving, and the exit codes.** No options are known that make the search give up, so the test of exit
-  code 1 allows it one attempt in place of 5,000.
+- **Saving, and the exit codes.** test/outputs.py checks that neither page is lost under the other, with
+  links and redirections. No options are known that make the search give up, so the test of exit code 1
+  allows it one attempt in place of 5,000.
 - **How often each letter wins,** as far as Guessing says.
 
 `stet prove` checks the proofs, and `stet test --scripts` runs the tests. The scripts need python3.
