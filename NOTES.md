@@ -2,23 +2,14 @@
 
 ## Open questions about the spec
 
-- **How close is "too close to judge"?** Taken as a quarter of a square (2.5 mm on the printed sheet)
-  on either side of a marble's edge, and half a square from a corner.
-- **When is a shot over?** Taken as at the first marble that it touches, or else at the wall after its
-  last allowed bounce. Whether it would find the target or a corner later on doesn't count.
-- **Does a blocker have to spoil every wrong aim?** Taken as yes: none merely misses, or reaches the
-  target too soon.
-- **How large may a puzzle be?** The spec gives no limits. The largest yard is what fits on A4. The
-  other limits are about where the smallest yard runs out of fair layouts.
-- **Should every letter be the answer equally often?** Taken as no: with many aims in a small yard,
-  some are far likelier than others (see README.md). Evening them out would take another search or
-  another lettering, and either would give the sheets that are already printed the wrong keys.
-- **May the layout hint at the answer, and may two seeds make the same puzzle?** Taken as yes: the aim
-  farthest from the blockers wins more than its share, and small yards repeat themselves (see
-  README.md). A search that avoided either would break rule 7, unless the footer named the search too.
-- **Must the puzzle and its key be saved together or not at all?** Taken as no: the puzzle is saved
-  first. If saving the key then fails, or the command is killed, an older key stays beside the new
-  puzzle, and only their footers show it. The alternative is to remove the old key first.
+- **Does a sheet's footer give its answer away?** Taken as no, since every footer has to make its puzzle
+  again. But a pupil who has the program can make that sheet's key from it. The set's own seed is only on
+  the list of answers.
+- **What counts as a pattern in the letters?** Taken as anything in a sheet's number, its seed or its
+  neighbors' letters that tells its own, beyond what the cap implies. So the letters aren't dealt out
+  evenly or in turn, one may win twice running, and one may not win at all.
+- **Which folder should the list of answers name in its footer?** Taken as `--dir FOLDER`, word for word.
+  The real one is no longer empty, and the command would be refused without any.
 
 ## Rules that must always hold
 
@@ -28,12 +19,28 @@
 3. No offered shot strikes a corner, or comes near one.
 4. Every hit and every miss is plain enough to judge with a pencil and ruler.
 5. The straight line in the key is the bouncing path, seen in the mirrored yards.
-6. The puzzle sheet doesn't give the answer away.
-7. The same options and seed make the same puzzle, in later versions too, since a printed sheet's
-   footer is the way back to its key.
+6. Nothing that a pupil is handed gives an answer away.
+7. The same options and seed make the same puzzle or set, in later versions too, since a printed footer
+   is the way back to its keys. A sheet from a set is the single puzzle that its own footer makes.
+8. With `--on-grid`, every offered shot makes all of the stated number of bounces where grid lines cross,
+   including those that it would make if no marble stopped it.
+9. A set's list of answers, its keys and its sheets agree.
+10. No two sheets of a set have the same shooter, target and winning aim, even after the yard is flipped
+    or turned onto itself.
+11. A set's cap is its sheets divided by the aims, rounded up, plus one. No letter wins on more sheets
+    than that. Nor is the answer strictly the farthest aim from its nearest blocker's center on more.
+12. A set is only saved in a new or empty folder, so that old keys never end up beside new sheets.
+13. A search that fails relaxes no rule and writes nothing.
 
 ## Other rules
 
+- Too close to judge is within a quarter of a square (2.5 mm on the printed sheet) of a marble's edge, on
+  either side, or half a square of a corner.
+- A shot is over at the first marble that it touches, or else at the wall after its last allowed bounce.
+  Whether it would find the target or a corner later on doesn't count.
+- A blocker spoils every wrong aim: none merely misses, or reaches the target too soon.
+- Among single puzzles, some letters may win more often than others, the layout may hint at the answer,
+  and two seeds may make the same puzzle.
 - The shooter, the marbles' centers and the aims are all where grid lines cross. A marble is one square
   wide, and none is on a spot next to another or to the shooter, except diagonally.
 - The aim itself is the first bounce. No aim is square on to its wall.
@@ -50,3 +57,14 @@
   any names or by redirection, the command is refused and the file is left as it was. If that file
   is new, it gets the puzzle first. Without `--out`, `--key /dev/stdout` may print the key after the
   puzzle, to a pipe or a terminal.
+- A single puzzle is saved before its key. If saving the key then fails, or the command is killed, an
+  older key stays beside the new puzzle, and only their footers show it.
+- With `--on-grid`, the wall after a shot's last bounce may be met between grid lines.
+- A search gives up after a fixed amount of work, and not by the clock, so that a footer works on a slow
+  machine too. It takes under ten seconds, and may miss a rare layout or set that another seed finds.
+- In the 12 by 10 yard, every set without `--on-grid` succeeds. With it and five aims, so do single
+  puzzles, and sets of up to eight sheets a level.
+- Two sheets of a set may share a shooter and a target, if different aims win.
+- A folder that holds only hidden files isn't empty.
+- A set never replaces a file. If its save fails or is killed, the files so far stay, and `answers.svg`,
+  which is saved last, is missing.
