@@ -21,6 +21,7 @@ Build it with `stet build`, which writes tmp/main.
 | `--bounces N` | 1 to 5 | 2 |
 | `--aims N` | 2 to 8 | 5 |
 | `--width N`, `--height N` | The yard's size, 8 to 16 squares | 12 by 10 |
+| `--on-grid` | Every shot bounces only where grid lines cross | anywhere |
 | `--seed N` | Make the same puzzle again | a new one |
 
 Each page's footer has the options that make it again, so you can get a key later. The exit code is 1

@@ -95,6 +95,14 @@ pub fn Leg.point_at(self, time: Fraction) -> Point {
   }
 }
 
+// Whether the leg meets its wall where two lines of the squared paper cross.
+pub fn Leg.ends_on_grid(self) -> Bool {
+  claim result == ends_at_a_crossing(self)
+
+  point = @point_at(@end)
+  point.x.is_whole() and point.y.is_whole()
+}
+
 // Returns the time at which the leg comes nearest to a spot.
 pub fn Leg.nearest_time(self, spot: Spot) -> Fraction {
   claim if is_no_later(@start, @end) { is_during(self, result) }
@@ -247,6 +255,10 @@ proof fn stays_between_ends(
 
 pub spec fn ends_at(leg: Leg, spot: Spot) -> Bool {
   x_at(leg, leg.end) == spot.x * leg.end.bottom and y_at(leg, leg.end) == spot.y * leg.end.bottom
+}
+
+pub spec fn ends_at_a_crossing(leg: Leg) -> Bool {
+  x_at(leg, leg.end) % leg.end.bottom == 0 and y_at(leg, leg.end) % leg.end.bottom == 0
 }
 
 pub proof fn first_wall_is_the_aim(yard: Yard, shooter: Spot, aim: Spot, legs: [Leg]) {

@@ -13,6 +13,8 @@ pub fn Fraction.is_below(self, other: Fraction) -> Bool {
   @top * other.bottom < other.top * @bottom
 }
 
+pub fn Fraction.is_whole(self) -> Bool { @top % @bottom == 0 }
+
 // This rounds, so it's only for drawing.
 pub fn Fraction.to_float(self) -> F64 { F64(@top) / F64(@bottom) }
 

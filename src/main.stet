@@ -14,6 +14,7 @@ data Options {
   aims: AimCount = 5,    // how many aims to choose from
   width: Side = 12,      // the yard's width in squares
   height: Side = 10,     // the yard's height in squares
+  on_grid: Bool,         // make every shot bounce only where grid lines cross
 }
 
 Options is cli.Cli
@@ -39,6 +40,7 @@ claim before maker.make(recipe, _) {
       and recipe.yard.height == options.height
       and recipe.bounces == options.bounces
       and recipe.aims == options.aims
+      and recipe.on_grid == options.on_grid
       and (options.seed is none or options.seed == recipe.seed)
   }
 }
@@ -55,6 +57,7 @@ fn make_pages(max_attempts: Size) -> u8 {
     bounces: options.bounces,
     aims: options.aims,
     seed: options.seed else u64(Random.below(fresh_seeds)),
+    on_grid: options.on_grid,
   }
 
   made = maker.make(recipe, max_attempts)

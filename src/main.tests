@@ -29,10 +29,11 @@ test "the usual puzzle has 2 bounces and 5 aims, in a yard of 12 by 10" with sce
 
 test "a new puzzle's footer makes it again" with scenarios {
   with_tool(() => {
-    page = run_command("--aims 4 --height 13").stdout
+    options = each("--aims 4 --height 13", "--on-grid")
+    page = run_command(options).stdout
     (_, some(footer)) = page.cut_text(">bank-shot ") else panic("the page has no footer")
     expect run_command(footer.cut('<').0).stdout == page
-    expect run_command("--aims 4 --height 13").stdout != page
+    expect run_command(options).stdout != page
   })
 }
 

@@ -2,14 +2,14 @@
 
 import random { Rng }
 import ./puzzle { Puzzle }
-import ./shot { Scene, Shot }
+import ./shot { Scene, Shot, can_be_counted }
 import ./yard { Spot, Yard, goes_clockwise }
 
 // With more bounces or aims than these, the smallest yard has hardly any fair layouts.
 pub type Bounces = Int where 1 <= it <= 5
 pub type AimCount = Int where 2 <= it <= 8
 
-pub data Recipe { yard: Yard, bounces: Bounces, aims: AimCount, seed: u64 }
+pub data Recipe { yard: Yard, bounces: Bounces, aims: AimCount, seed: u64, on_grid: Bool = false }
 
 pub const usual_attempts = 5_000
 
@@ -30,9 +30,9 @@ fn attempt(recipe: Recipe, edit rng: Rng) -> Puzzle? {
 
   var spots = recipe.yard.inner_spots()
   rng.shuffle(edit spots)
-  var scene = empty_scene(recipe, spots)
+  var scene = try empty_scene(recipe, spots)
 
-  candidates = ranked_aims(scene, edit rng)
+  candidates = ranked_aims(recipe, scene, edit rng)
   answer = candidates[0]
   if not puzzle.scores_unblocked(scene, answer) { return none }
 
@@ -56,10 +56,10 @@ fn attempt(recipe: Recipe, edit rng: Rng) -> Puzzle? {
 }
 
 // The aims that would score come first. One is the answer, and the rest make the best decoys.
-fn ranked_aims(scene: Scene, edit rng: Rng) -> List<Spot> {
+fn ranked_aims(recipe: Recipe, scene: Scene, edit rng: Rng) -> List<Spot> {
   claim result.all_distinct(aim => aim) and every aim in result { scene.yard.wall_spots().has(aim) }
 
-  var aims = usable_aims(scene)
+  var aims = usable_aims(recipe, scene)
   rng.shuffle(edit aims)
   aims.sort_by(aim => not puzzle.scores_unblocked(scene, aim))
   aims
@@ -79,9 +79,10 @@ fn lettered(yard: Yard, answer: Spot, decoys: [Spot]) -> List<Spot> {
   aims
 }
 
-// Puts the shooter on the first spot, and the target where the most aims would score.
-fn empty_scene(recipe: Recipe, spots: [Spot]) -> Scene {
-  claim follows_recipe(result, recipe)
+// Puts the shooter on the first spot, and the target where the most aims would score. Returns none
+// if the shooter has too few aims, as it may on the grid.
+fn empty_scene(recipe: Recipe, spots: [Spot]) -> Scene? {
+  claim if result is some(scene) { follows_recipe(scene, recipe) }
 
   shooter = spots[0]
   scenes = spots.filter(target => target.distance_squared(shooter) >= 3 * 3).map(target => Scene {
@@ -92,15 +93,29 @@ fn empty_scene(recipe: Recipe, spots: [Spot]) -> Scene {
     bounces: recipe.bounces,
   })
 
-  scenes.max_by(scene => {
-    min(usable_aims(scene).count(aim => shot.follow(scene, aim).ending is :scored), recipe.aims)
-  }) else panic("even the smallest yard has a spot three squares from the shooter")
+  first =
+    scenes.first() else panic("even the smallest yard has a spot three squares from the shooter")
+  aims = usable_aims(recipe, first)
+  if aims.size < recipe.aims { return none }
+
+  // Layouts on the grid are so few that a set needs every target that has an answer and a rival.
+  enough = if recipe.on_grid { 2 } else { recipe.aims }
+  scenes.max_by(scene => min(aims.count(aim => shot.follow(scene, aim).ending is :scored), enough))
 }
 
-fn usable_aims(scene: Scene) -> List<Spot> {
+// These don't depend on where the marbles are.
+fn usable_aims(recipe: Recipe, scene: Scene) -> List<Spot> {
   claim goes_clockwise(scene.yard, result)
 
-  scene.yard.wall_spots().filter(aim => puzzle.can_aim(scene, aim))
+  scene.yard.wall_spots().filter(aim => {
+    puzzle.can_aim(scene, aim) and (not recipe.on_grid or is_usable_on_grid(scene, aim))
+  })
+}
+
+// Many shots on the grid run into a corner. Leaving them out here makes a hopeless attempt quick.
+fn is_usable_on_grid(scene: Scene, aim: Spot) -> Bool {
+  shot.bounces_on_grid(scene, aim)
+    and shot.follow(scene, aim).ending is not :unfair(:near_corner | :too_long)
 }
 
 // Tries to stop the last decoy, if need be with a new blocker on the first of `spots` that will do.
@@ -135,6 +150,11 @@ pub spec fn is_as_asked(made: Puzzle, recipe: Recipe) -> Bool {
   follows_recipe(made.scene, recipe)
     and made.shots.size == recipe.aims
     and goes_clockwise(recipe.yard, made.shots.map(each => each.aim))
+    and every each in made.shots { suits_the_grid(recipe, made.scene.shooter, each.aim) }
+}
+
+pub spec fn suits_the_grid(recipe: Recipe, shooter: Spot, aim: Spot) -> Bool {
+  if recipe.on_grid { can_be_counted(recipe.yard, shooter, aim, recipe.bounces) }
 }
 
 pub spec fn follows_recipe(scene: Scene, recipe: Recipe) -> Bool {

@@ -4,11 +4,19 @@ fn usual(seed: u64) -> Recipe {
   Recipe { yard: Yard { width: 12, height: 10 }, bounces: 2, aims: 5, seed }
 }
 
-test "every recipe gets the puzzle that it asks for" (recipe: Recipe) {
+test "every recipe off the grid gets the puzzle that it asks for" (drawn: Recipe) {
   set_time_limit(120s)
+  recipe = Recipe { ..drawn, on_grid: false }
   result = made(recipe)
   expect result.scene.yard == recipe.yard and result.shots.size == recipe.aims
   expect result.shots[result.answer].legs.size == recipe.bounces + 1
+}
+
+test "the usual yard always has a puzzle on the grid" (seed: u64, bounces: Bounces) {
+  set_time_limit(120s)
+  result = made(Recipe { ..usual(seed), bounces, on_grid: true })
+  expect result.shots.size == 5
+  expect result.shots.all(each => shot.bounces_on_grid(result.scene, each.aim))
 }
 
 test "the most crowded recipe works" {

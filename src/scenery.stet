@@ -119,5 +119,6 @@ pub table outward(wall: Wall) -> (F64, F64) {
 pub fn footer(baseline: Place, recipe: Recipe) -> Html {
   options = "--seed {recipe.seed} --bounces {recipe.bounces} --aims {recipe.aims}"
   size = "--width {recipe.yard.width} --height {recipe.yard.height}"
-  svg.text(baseline, "bank-shot {options} {size}", Font { size: 2.6, color: svg.soft_ink })
+  on_grid = if recipe.on_grid { " --on-grid" } else { "" }
+  svg.text(baseline, "bank-shot {options} {size}{on_grid}", Font { size: 2.6, color: svg.soft_ink })
 }

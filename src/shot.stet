@@ -1,7 +1,8 @@
 // What becomes of a shot among the marbles, and whether a pupil could tell with a pencil and ruler.
 
 import ./course {
-  Leg, distance_squared_at, is_course, is_during, is_no_later, is_no_nearer, unfolds_straight,
+  Leg, distance_squared_at, ends_at_a_crossing, is_course, is_during, is_no_later, is_no_nearer,
+  unfolds_straight,
 }
 import ./fraction { Fraction }
 import ./yard { Spot, Yard }
@@ -85,6 +86,18 @@ pub fn follow(scene: Scene, aim: Spot) -> Shot {
   Shot { aim, legs, ending: :missed }
 }
 
+// Whether all of the shot's bounces are where grid lines cross, even if a marble stops it sooner.
+pub fn bounces_on_grid(scene: Scene, aim: Spot) -> Bool {
+  require scene.yard.is_inside(scene.shooter), course.is_slanted(scene.shooter, aim)
+
+  claim if result {
+    can_be_counted(scene.yard, scene.shooter, aim, scene.bounces)
+  }
+
+  legs = course.plot(scene.yard, scene.shooter, aim, scene.bounces)
+  legs[..scene.bounces].all(leg => leg.ends_on_grid())
+}
+
 // Returns none if the leg plainly misses every marble.
 fn ending_on(scene: Scene, leg: Leg, bounces: Size) -> Ending? {
   proved require is_no_later(leg.start, leg.end)
@@ -148,6 +161,15 @@ pub spec fn can_be_ruled_in_full(scene: Scene, aim: Spot) -> Bool {
       and legs.size == scene.bounces + 1
       and legs[scene.bounces].end.top <= 10 * legs[scene.bounces].end.bottom
       and every leg in legs { keeps_from_corners(scene.yard, leg) }
+  }
+}
+
+// In an empty yard, the shot makes this many bounces where grid lines cross.
+pub spec fn can_be_counted(yard: Yard, shooter: Spot, aim: Spot, bounces: Int) -> Bool {
+  any legs: List<Leg> {
+    is_course(yard, shooter, aim, legs)
+      and legs.size == bounces + 1
+      and every i in 0..bounces { ends_at_a_crossing(legs[i]) }
   }
 }
 

@@ -50,3 +50,23 @@ test "a shot can't run more than ten times as far as its aim" {
   expect follow(open_scene(at(2, 15), 1), at(4, 16)).ending == :missed
   expect follow(open_scene(at(2, 15), 2), at(4, 16)).ending == :unfair(:too_long)
 }
+
+// The shot from (2, 3) to (5, 8) goes on to (9 4/5, 0).
+test "every stated bounce has to be on the grid, but not the wall after the last" {
+  scene = Scene {
+    yard: Yard { width: 12, height: 8 },
+    shooter: at(2, 3),
+    target: at(8, 5),
+    blockers: [],
+    bounces: 1,
+  }
+
+  expect bounces_on_grid(scene, at(5, 8))
+  expect not bounces_on_grid(Scene { ..scene, bounces: 2 }, at(5, 8))
+  expect bounces_on_grid(Scene { ..scene, bounces: 5 }, at(7, 8))
+
+  // A marble that stops the shot sooner makes no difference.
+  blocked = Scene { ..scene, blockers: [at(8, 3)], bounces: 2 }
+  expect follow(blocked, at(5, 8)).ending == :blocked(at(8, 3))
+  expect not bounces_on_grid(blocked, at(5, 8))
+}

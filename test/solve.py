@@ -234,6 +234,11 @@ class Solution:
         [self.answer] = winners
         assert rivals >= 1
 
+    def expect_on_grid(self):
+        for letter, aim, _ in self.aims:
+            bounces = roll(self.size, self.shooter, aim, self.bounces)[1:-1]
+            assert all(value.denominator == 1 for point in bounces for value in point), f"{letter} is off the grid"
+
     def expect_layout(self, picture):
         pieces, aims = [self.shooter, self.target] + self.blockers, [aim for _, aim, _ in self.aims]
         assert all(value.denominator == 1 for point in pieces + aims for value in point)
@@ -346,17 +351,29 @@ def flipped(point, axis, mirror):
     return tuple(2 * mirror - value if i == axis else value for i, value in enumerate(point))
 
 
-sizes = [(8, 8), (16, 16), (8, 16), (16, 8), (12, 10), (11, 13)]
-recipes = itertools.product(sizes, range(1, 6), range(2, 9))
-for seed, ((width, height), bounces, aims) in enumerate(recipes):
-    options = f"--seed {seed} --bounces {bounces} --aims {aims} --width {width} --height {height}"
-    subprocess.run([os.environ["PROGRAM"], *options.split(), "--out", "p.svg", "--key", "k.svg"], check=True)
+def solve(options, sheet, key):
+    """Checks a sheet and its key against the options that should be in their footers."""
     try:
-        sheet, key = (ElementTree.parse(name).getroot() for name in ("p.svg", "k.svg"))
         assert texts(sheet)[-1] == texts(key)[-1] == f"bank-shot {options}", "a footer is wrong"
+        _, bounces, aims, width, height = map(int, re.findall(r"\d+", options))
         solution = Solution(sheet)
         assert (solution.size, solution.bounces, len(solution.paths)) == ((width, height), bounces, aims)
+        if "--on-grid" in options:
+            solution.expect_on_grid()
         solution.mark(key)
+        return solution
     except Exception:
         print("failed with", options)
         raise
+
+
+def solve_each(sizes, aim_counts, flags=""):
+    for seed, ((width, height), bounces, aims) in enumerate(itertools.product(sizes, range(1, 6), aim_counts)):
+        options = f"--seed {seed} --bounces {bounces} --aims {aims} --width {width} --height {height}{flags}"
+        subprocess.run([os.environ["PROGRAM"], *options.split(), "--out", "p.svg", "--key", "k.svg"], check=True)
+        solve(options, *(ElementTree.parse(name).getroot() for name in ("p.svg", "k.svg")))
+
+
+if __name__ == "__main__":
+    solve_each([(8, 8), (16, 16), (8, 16), (16, 8), (12, 10), (11, 13)], range(2, 9))
+    solve_each([(16, 16), (8, 12), (15, 10), (12, 10)], [2, 5, 8], " --on-grid")
