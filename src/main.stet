@@ -60,8 +60,10 @@ fn make_pages(max_attempts: Size) -> u8 {
     on_grid: options.on_grid,
   }
 
-  made = maker.make(recipe, max_attempts)
-    else return io.report(1, "bank-shot: seed {recipe.seed} found no fair layout, so try another")
+  made = maker.make(recipe, max_attempts) else return io.report(
+    1,
+    "bank-shot: seed {recipe.seed} found no fair layout, so try {easier_options(recipe)}",
+  )
 
   page = sheet.draw(recipe, made.scene, made.shots.map(each => each.aim))
   io.save_or_print(options.out?.path(), add => add(page)) catch e {
@@ -78,6 +80,11 @@ fn make_pages(max_attempts: Size) -> u8 {
   }
 
   0
+}
+
+fn easier_options(recipe: Recipe) -> LogLine {
+  usual: LogLine = "fewer --bounces or --aims, or another --width or --height"
+  if recipe.on_grid { "{usual}, or leave out --on-grid" } else { usual }
 }
 
 // Returns none if each page has a place of its own, or else says why not and returns the exit code.

@@ -112,7 +112,20 @@ test "a page that can't be saved is reported" with scenarios {
   })
 }
 
-// No options are known that use up the usual attempts, so this allows only one.
+test "a yard with no layout on the grid is reported, with the options to ease" with scenarios {
+  set_time_limit(120s)
+  with_tool(() => {
+    run = run_command("--on-grid --bounces 5 --width 11 --height 13 --seed 1 --out p.svg")
+    expect run == CommandResult {
+      exit_code: 1,
+      stderr: "bank-shot: seed 1 found no fair layout, so try fewer --bounces or --aims, or another --width or --height, or leave out --on-grid\n",
+    }
+
+    expect read_file("p.svg") is none
+  })
+}
+
+// Off the grid, no options are known that use up the usual attempts, so this allows only one.
 fn impatient_main() -> u8 { make_pages(max_attempts: 1) }
 
 test "a search that gives up names its seed, and leaves the files as they were" with scenarios {
@@ -122,7 +135,7 @@ test "a search that gives up names its seed, and leaves the files as they were" 
     for outputs in ["", "--out p.svg --key k.svg"] {
       expect run_command("{crowded} {outputs}") == CommandResult {
         exit_code: 1,
-        stderr: "bank-shot: seed 7 found no fair layout, so try another\n",
+        stderr: "bank-shot: seed 7 found no fair layout, so try fewer --bounces or --aims, or another --width or --height\n",
       }
     }
 
