@@ -1,0 +1,21 @@
+import ./yard { Yard }
+
+fn ladder(sheets: SheetCount, bounces: Bounces, up_to: Bounces) -> Plan {
+  easiest = Recipe { yard: Yard { width: 12, height: 10 }, bounces, aims: 5, seed: 0 }
+  Plan { easiest, up_to, sheets }
+}
+
+fn summaries(plan: Plan) -> Text { plan.levels().map(level => level.summary()).join("; ") }
+
+test "sheets that are left over go one each to the easiest levels" {
+  expect summaries(ladder(30, 2, 2)) == "Sheets 1 to 30: 2 bounces"
+  expect summaries(ladder(2, 4, 5)) == "Sheet 1: 4 bounces; Sheet 2: 5 bounces"
+  expect summaries(ladder(8, 1, 3))
+    == "Sheets 1 to 3: 1 bounce; Sheets 4 to 6: 2 bounces; Sheets 7 to 8: 3 bounces"
+}
+
+test "the levels are what dealing the sheets out, easiest first, would give" (plan: Plan) {
+  count = plan.up_to - plan.easiest.bounces + 1
+  dealt = List.filled_by(plan.sheets, i => plan.easiest.bounces + i % count).sorted()
+  for i, bounces in dealt { expect plan.recipe(i + 1, 7).bounces == bounces }
+}
