@@ -9,7 +9,8 @@ limits src/main.stet
   only src/shot may use src/course.plot
   only src/puzzle, src/maker may use src/shot.follow
   only src/maker may use src/puzzle.stet
-  only src/main may use src/maker.stet, src/key.stet
+  only src/main, src/class_set may use src/maker.stet
+  only src/main may use src/class_set.stet, src/key.stet
 
   // Only main can draw a fresh seed, or read the clock or a setting.
   only src/main may use ports

@@ -19,9 +19,6 @@ data Options {
 
 Options is cli.Cli
 
-// A new seed is short enough to copy from a printed page.
-const fresh_seeds = 1_000_000
-
 // Both pages are drawn from the puzzle that was made for the recipe in their footers.
 claim before sheet.draw(recipe, scene, aims) {
   any maker.make(asked, _) returned some(made) {
@@ -56,7 +53,7 @@ fn make_pages(max_attempts: Size) -> u8 {
     yard: Yard { width: options.width, height: options.height },
     bounces: options.bounces,
     aims: options.aims,
-    seed: options.seed else u64(Random.below(fresh_seeds)),
+    seed: options.seed else u64(Random.below(maker.short_seeds)),
     on_grid: options.on_grid,
   }
 

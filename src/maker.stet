@@ -11,6 +11,9 @@ pub type AimCount = Int where 2 <= it <= 8
 
 pub data Recipe { yard: Yard, bounces: Bounces, aims: AimCount, seed: u64, on_grid: Bool = false }
 
+// A seed that the program picks is below this, and so is short enough to copy from a printed page.
+pub const short_seeds = 1_000_000
+
 pub const usual_attempts = 5_000
 
 // Returns none if the search gives up.

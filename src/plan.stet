@@ -31,6 +31,13 @@ pub fn Plan.levels(self) -> List<Level> {
   })
 }
 
+// On how many sheets one letter may win, or the answer be the farthest aim from the blockers.
+pub fn Plan.cap(self) -> Int {
+  claim (result - 2) * @easiest.aims < @sheets <= (result - 1) * @easiest.aims
+
+  @sheets.ceil_div(@easiest.aims) + 1
+}
+
 // Returns the recipe of the sheet with this number.
 pub fn Plan.recipe(self, number: Int, seed: u64) -> Recipe {
   require 1 <= number <= @sheets

@@ -19,3 +19,7 @@ test "the levels are what dealing the sheets out, easiest first, would give" (pl
   dealt = List.filled_by(plan.sheets, i => plan.easiest.bounces + i % count).sorted()
   for i, bounces in dealt { expect plan.recipe(i + 1, 7).bounces == bounces }
 }
+
+test "the cap is the sheets for each aim, rounded up, and one more" {
+  expect [2, 5, 6, 30, 31, 40].map(sheets => ladder(sheets, 2, 2).cap()) == [2, 2, 3, 7, 8, 9]
+}
