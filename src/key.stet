@@ -22,7 +22,7 @@ data Frame { top_left: Place, width: F64, height: F64 }
 // Something on the page that a label shouldn't cover.
 data Disc { center: Place, radius: F64 }
 
-pub fn draw(recipe: Recipe, solved: Puzzle) -> Text {
+pub fn draw(recipe: Recipe, solved: Puzzle, number: Int? = none) -> Text {
   scene = solved.scene
   answer = solved.shots[solved.answer]
   letter = scenery.letter(solved.answer)
@@ -31,6 +31,7 @@ pub fn draw(recipe: Recipe, solved: Puzzle) -> Text {
       size: 7.5,
       is_bold: true,
     }),
+    scenery.sheet_number(Place { x: 128.0, y: 18.0 }, number),
     svg.text(Place { x: 12.0, y: 28.0 }, "The bouncing path", caption),
     bouncing(
       Frame { top_left: Place { x: 19.0, y: 38.0 }, width: 92.0, height: 64.0 },

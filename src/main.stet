@@ -1,32 +1,44 @@
 import cli
 import io
+import ./bundle
+import ./class_set
 import ./key
 import ./maker { AimCount, Bounces, Recipe }
+import ./plan { Plan, SheetCount }
 import ./sheet
 import ./yard { Side, Yard }
 
-// Makes a marble-shooting puzzle as an SVG page, and its answer key as another.
+// Makes a marble-shooting puzzle as an SVG page and its answer key as another, or a set for a
+// class.
 data Options {
   out: cli.File?,        // save the puzzle here, and don't print it
   key: cli.File?,        // save the answer key here
-  seed: u64?,            // make this puzzle again, and not a new one
+  seed: u64?,            // make this puzzle or set again, and not a new one
   bounces: Bounces = 2,  // how many walls the shot bounces off
   aims: AimCount = 5,    // how many aims to choose from
   width: Side = 12,      // the yard's width in squares
   height: Side = 10,     // the yard's height in squares
   on_grid: Bool,         // make every shot bounce only where grid lines cross
+  set: SheetCount?,      // make a class set of this many puzzles
+  dir: cli.File?,        // save the set in this new or empty folder
+  up_to: Bounces?,       // have the set rise from --bounces to this many
 }
+  where (set is none) == (dir is none), "--set and --dir go together",
+    set is not none or up_to is none, "--up-to needs --set",
+    set is none or (out is none and key is none), "--set can't be used with --out or --key",
+    bounces <= (up_to else bounces), "--up-to can't be below --bounces",
+    (up_to else bounces) < bounces + (set else 1), "--set needs at least one sheet for each level"
 
-Options is cli.Cli
+Options is cli.Cli { dir as "--dir FOLDER" }
 
 // Both pages are drawn from the puzzle that was made for the recipe in their footers.
-claim before sheet.draw(recipe, scene, aims) {
+claim before sheet.draw(recipe, scene, aims, _) {
   any maker.make(asked, _) returned some(made) {
     asked == recipe and made.scene == scene and made.shots.map(each => each.aim) == aims
   }
 }
 
-claim before key.draw(recipe, solved) {
+claim before key.draw(recipe, solved, _) {
   any maker.make(asked, _) returned some(made) { asked == recipe and made == solved }
 }
 
@@ -57,6 +69,11 @@ fn make_pages(max_attempts: Size) -> u8 {
     on_grid: options.on_grid,
   }
 
+  if options.set is some(sheets) and options.dir is some(dir) {
+    plan = Plan { easiest: recipe, up_to: options.up_to else options.bounces, sheets }
+    return make_set(plan, dir.path())
+  }
+
   made = maker.make(recipe, max_attempts) else return io.report(
     1,
     "bank-shot: seed {recipe.seed} found no fair layout, so try {easier_options(recipe)}",
@@ -77,6 +94,46 @@ fn make_pages(max_attempts: Size) -> u8 {
   }
 
   0
+}
+
+// Returns the exit code.
+fn make_set(plan: Plan, folder: Path) -> u8 {
+  is_free = is_new_or_empty(folder) catch e { return report_incomplete(e) }
+  if not is_free {
+    return io.report(
+      2,
+      "bank-shot: --dir must be empty or a new folder, since old keys mustn't end up beside new sheets",
+    )
+  }
+
+  made = class_set.make(plan) else {
+    lower: LogLine = if plan.up_to > plan.easiest.bounces { "--set or --up-to" } else { "--set" }
+    advice: LogLine = "a lower {lower}, {easier_options(plan.easiest)}"
+    return io.report(
+      1,
+      "bank-shot: seed {plan.easiest.seed} found too few fair layouts, so try {advice}",
+    )
+  }
+
+  save(folder, bundle.draw(made)) catch e { return report_incomplete(e) }
+  for level in plan.levels() { Console.print(level.summary()) }
+  0
+}
+
+fn is_new_or_empty(folder: Path) -> Bool {
+  found = io.stat(folder) else return not io.exists(folder)  // It may be a broken link.
+  found.kind == :folder and io.list_names(folder).is_empty()
+}
+
+// Of two runs that both found the folder empty, only one can save the first file, so they don't
+// mix.
+fn save(folder: Path, files: [bundle.File]) {
+  io.make_folders(folder)
+  for file in files { io.save_new("{folder}/{file.name}", file.contents) }
+}
+
+fn report_incomplete(reason: io.Error) -> u8 {
+  io.report(3, "bank-shot: the set is incomplete: {reason}")
 }
 
 fn easier_options(recipe: Recipe) -> LogLine {

@@ -1,4 +1,4 @@
-import server/scenarios { CommandResult, read_file, run_command }
+import server/scenarios { CommandResult, read_file, run_command, write_file }
 
 fn with_tool(scene: fn()) { scenarios.run(main, autostart: false, scene) }
 
@@ -31,8 +31,7 @@ test "a new puzzle's footer makes it again" with scenarios {
   with_tool(() => {
     options = each("--aims 4 --height 13", "--on-grid")
     page = run_command(options).stdout
-    (_, some(footer)) = page.cut_text(">bank-shot ") else panic("the page has no footer")
-    expect run_command(footer.cut('<').0).stdout == page
+    expect run_command(footer_options(page)).stdout == page
     expect run_command(options).stdout != page
   })
 }
@@ -95,7 +94,7 @@ test "the key never takes the puzzle's place" with scenarios {
 
 test "naming an old file for both pages leaves it as it was" with scenarios {
   with_tool(() => {
-    scenarios.write_file("k.svg", "last week's key")
+    write_file("k.svg", "last week's key")
     expect run_command("--out k.svg --key k.svg").exit_code == 2
     expect read_file("k.svg") == "last week's key"
   })
@@ -140,5 +139,76 @@ test "a search that gives up names its seed, and leaves the files as they were" 
     }
 
     expect read_file("p.svg") == "last week's puzzle" and read_file("k.svg") == "last week's key"
+  })
+}
+
+fn saved(path: Str) -> Text { read_file(path) else panic("{path} wasn't saved") }
+
+fn footer_options(page: Str) -> Text {
+  (_, some(footer)) = page.cut_text(">bank-shot ") else panic("the page has no footer")
+  footer.cut('<').0
+}
+
+fn without_lines_that_have(page: Str, words: Str) -> Text {
+  page.split('\n').filter(line => not line.contains(words)).join("\n")
+}
+
+test "a set's pages are numbered, and are otherwise what their footers make" with scenarios {
+  with_tool(() => {
+    expect run_command("--set 4 --dir year/club --up-to 4 --seed 1 {each("", "--on-grid")}")
+      == CommandResult {
+        stdout: "Sheets 1 to 2: 2 bounces\nSheet 3: 3 bounces\nSheet 4: 4 bounces\n",
+      }
+
+    for number in 1..=4 {
+      page = saved("year/club/sheet-0{number}.svg")
+      key_page = saved("year/club/key-0{number}.svg")
+      label = ">Sheet {number}<"
+      expect page.count(label) == 1 and key_page.count(label) == 1
+      expect run_command("{footer_options(page)} --key k.svg").stdout
+        == without_lines_that_have(page, label)
+      expect saved("k.svg") == without_lines_that_have(key_page, label)
+    }
+
+    expect read_file("year/club/sheet-05.svg") is none
+  })
+}
+
+test "options that don't make a set are refused" with scenarios {
+  with_tool(() => {
+    for (options, reason) in [
+      ("--set 4", "go together"),
+      ("--dir class", "go together"),
+      ("--up-to 3", "--up-to needs --set"),
+      ("--set 4 --dir class --out p.svg", "with --out or --key"),
+      ("--set 4 --dir class --key p.svg", "with --out or --key"),
+      ("--set 1 --dir class", "--set"),
+      ("--set 41 --dir class", "--set"),
+      ("--set 9 --dir class --up-to 6", "--up-to"),
+      ("--set 9 --dir class --up-to 1", "below --bounces"),
+      ("--set 3 --dir class --up-to 5 --seed 1", "for each level"),
+    ] {
+      run = run_command(options)
+      expect run.exit_code == 2 and run.stdout == "" and run.stderr.contains(reason)
+      expect read_file("class/sheet-01.svg") is none and read_file("p.svg") is none
+    }
+  })
+}
+
+test "a set isn't saved over a file, or beside one" with scenarios {
+  with_tool(() => {
+    old_file = each("class", "class/key-09.svg", "class/.hidden")
+    write_file(old_file, "last week's")
+    run = run_command("--set 2 --dir class")
+    expect run.exit_code == 2 and run.stdout == "" and run.stderr.contains("must be empty")
+    expect read_file(old_file) == "last week's" and read_file("class/sheet-01.svg") is none
+  })
+}
+
+test "a set that can't be saved is reported as incomplete" with scenarios {
+  with_tool(() => {
+    scenarios.set_disk_fault(each(:full, :error_after(12)), checks_next_run: false)
+    run = run_command("--set 3 --dir class")
+    expect run.exit_code == 3 and run.stdout == "" and run.stderr.contains("the set is incomplete")
   })
 }

@@ -115,6 +115,12 @@ pub table outward(wall: Wall) -> (F64, F64) {
   :top    => (0.0, -1.0)
 }
 
+// A single puzzle has no number, and then this draws nothing.
+pub fn sheet_number(baseline: Place, number: Int?) -> Html {
+  shown = number else return ""
+  svg.text(baseline, "Sheet {shown}", Font { size: 7.5, is_bold: true })
+}
+
 // Says how to make the same puzzle again, which also pairs a sheet with its key.
 pub fn footer(baseline: Place, recipe: Recipe) -> Html {
   options = "--seed {recipe.seed} --bounces {recipe.bounces} --aims {recipe.aims}"

@@ -1,0 +1,21 @@
+// The files that a class set is saved as.
+
+import ./class_set { ClassSet }
+import ./key
+import ./sheet
+
+pub data File { name: Text, contents: Text }
+
+// Returns them in the order in which to save them.
+pub fn draw(made: ClassSet) -> List<File> {
+  var files = List<File>()
+  for i, solved in made.puzzles {
+    (recipe, number) = (made.recipes[i], i + 1)
+    page = sheet.draw(recipe, solved.scene, solved.shots.map(each => each.aim), number)
+    key_page = key.draw(recipe, solved, number)
+    files.push(File { name: "sheet-{number.zero_pad(2)}.svg", contents: page })
+    files.push(File { name: "key-{number.zero_pad(2)}.svg", contents: key_page })
+  }
+
+  files
+}
