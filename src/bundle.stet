@@ -1,12 +1,13 @@
 // The files that a class set is saved as.
 
+import ./answers
 import ./class_set { ClassSet }
 import ./key
 import ./sheet
 
 pub data File { name: Text, contents: Text }
 
-// Returns them in the order in which to save them.
+// Returns them in the order in which to save them. A folder that has the list of answers is whole.
 pub fn draw(made: ClassSet) -> List<File> {
   var files = List<File>()
   for i, solved in made.puzzles {
@@ -17,5 +18,6 @@ pub fn draw(made: ClassSet) -> List<File> {
     files.push(File { name: "key-{number.zero_pad(2)}.svg", contents: key_page })
   }
 
+  files.push(File { name: "answers.svg", contents: answers.draw(made) })
   files
 }

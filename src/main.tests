@@ -174,6 +174,24 @@ test "a set's pages are numbered, and are otherwise what their footers make" wit
   })
 }
 
+test "the list of answers agrees with the keys, and its footer makes the set again" with scenarios {
+  with_tool(() => {
+    run = run_command("--set 3 --dir class --aims 4 {each("", "--up-to 3 --on-grid --width 9")}")
+    list = saved("class/answers.svg")
+    expect run_command(footer_options(list)) == run
+    expect saved("FOLDER/answers.svg") == list
+
+    rows = list.split_text("<g class='answer'>").list()
+    expect rows.size == 1 + 3
+    for number in 1..=3 {
+      (_, some(rest)) =
+        saved("class/key-0{number}.svg").cut_text("key: aim ") else panic("no answer")
+      expect rows[number].contains(">Sheet {number}<") and rows[number].contains(">{rest[..1]}<")
+      expect saved("FOLDER/sheet-0{number}.svg") == saved("class/sheet-0{number}.svg")
+    }
+  })
+}
+
 test "options that don't make a set are refused" with scenarios {
   with_tool(() => {
     for (options, reason) in [
@@ -210,5 +228,6 @@ test "a set that can't be saved is reported as incomplete" with scenarios {
     scenarios.set_disk_fault(each(:full, :error_after(12)), checks_next_run: false)
     run = run_command("--set 3 --dir class")
     expect run.exit_code == 3 and run.stdout == "" and run.stderr.contains("the set is incomplete")
+    expect read_file("class/answers.svg") is none
   })
 }

@@ -1,0 +1,46 @@
+// The teacher's list of a set's answers: upright A4, with a row for each sheet.
+
+import markup
+import ./class_set { ClassSet }
+import ./plan { Plan }
+import ./puzzle { Puzzle }
+import ./scenery
+import ./svg { Font, Place }
+
+const row_height = 6.0  // The largest set's rows end just above the footer.
+const plain = Font { size: 4.0 }
+const bold = Font { size: 4.0, is_bold: true }
+
+pub fn draw(made: ClassSet) -> Text {
+  var rows = List<Html>()
+  for i, solved in made.puzzles {
+    rows.push(row(Place { x: 15.0, y: 42.0 + row_height * F64(i) }, i + 1, solved))
+  }
+
+  svg.page(210, 297, "Bank Shot Answers", [
+    svg.text(Place { x: 15.0, y: 22.0 }, "Bank Shot answers", Font { size: 10.0, is_bold: true }),
+    svg.text(
+      Place { x: 15.0, y: 31.0 },
+      "The winning aim on each sheet. Keep this page from the pupils.",
+      plain,
+    ),
+    Html.join(rows),
+    scenery.footer(Place { x: 15.0, y: 288.0 }, made.plan.easiest, set_options(made.plan)),
+  ])
+}
+
+fn row(left: Place, number: Int, solved: Puzzle) -> Html {
+  stripe = if number % 2 == 1 { "#e9f0f6" } else { "white" }
+  svg.group("answer", [
+    svg.rectangle(left.moved(0.0, -4.4), 78.0, row_height, stripe),
+    svg.text(left.moved(2.0, 0.0), "Sheet {number}", plain),
+    svg.text(left.moved(32.0, 0.0), solved.scene.bounces.with_noun("bounce", "bounces"), plain),
+    svg.text(left.moved(68.0, 0.0), scenery.letter(solved.answer), bold),
+  ])
+}
+
+// The real folder isn't named, since it's no longer empty.
+fn set_options(plan: Plan) -> Text {
+  up_to = if plan.up_to > plan.easiest.bounces { " --up-to {plan.up_to}" } else { "" }
+  " --set {plan.sheets}{up_to} --dir FOLDER"
+}
