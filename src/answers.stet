@@ -26,7 +26,7 @@ pub fn draw(made: ClassSet) -> Text {
     ),
     Html.join(rows),
     scenery.footer(Place { x: 15.0, y: 288.0 }, made.plan.easiest, set_options(made.plan)),
-  ])
+  ]).xml()
 }
 
 fn row(left: Place, number: Int, solved: Puzzle) -> Html {

@@ -1,6 +1,8 @@
 // The files that a class set is saved as.
 
+import markup
 import ./answers
+import ./booklet
 import ./class_set { ClassSet }
 import ./key
 import ./sheet
@@ -9,15 +11,17 @@ pub data File { name: Text, contents: Text }
 
 // Returns them in the order in which to save them. A folder that has the list of answers is whole.
 pub fn draw(made: ClassSet) -> List<File> {
-  var files = List<File>()
+  var files = List<File>(), pages = List<Html>()
   for i, solved in made.puzzles {
     (recipe, number) = (made.recipes[i], i + 1)
     page = sheet.draw(recipe, solved.scene, solved.shots.map(each => each.aim), number)
     key_page = key.draw(recipe, solved, number)
-    files.push(File { name: "sheet-{number.zero_pad(2)}.svg", contents: page })
+    files.push(File { name: "sheet-{number.zero_pad(2)}.svg", contents: page.xml() })
     files.push(File { name: "key-{number.zero_pad(2)}.svg", contents: key_page })
+    pages.push(page)
   }
 
+  files.push(File { name: "sheets.html", contents: booklet.draw(pages) })
   files.push(File { name: "answers.svg", contents: answers.draw(made) })
   files
 }

@@ -79,7 +79,7 @@ fn make_pages(max_attempts: Size) -> u8 {
     "bank-shot: seed {recipe.seed} found no fair layout, so try {easier_options(recipe)}",
   )
 
-  page = sheet.draw(recipe, made.scene, made.shots.map(each => each.aim))
+  page = sheet.draw(recipe, made.scene, made.shots.map(each => each.aim)).xml()
   io.save_or_print(options.out?.path(), add => add(page)) catch e {
     return io.report(3, "bank-shot: can't write the puzzle: {e}")
   }

@@ -192,6 +192,25 @@ test "the list of answers agrees with the keys, and its footer makes the set aga
   })
 }
 
+test "sheets.html has the sheets in order, and is otherwise the same for every set" with scenarios {
+  with_tool(() => {
+    frames = [1, 2].map(seed => {
+      expect run_command("--set 3 --dir {seed} --seed {seed}").exit_code == 0
+      var frame = saved("{seed}/sheets.html")
+      for number in 1..=3 {
+        frame = frame.replace(saved("{seed}/sheet-0{number}.svg"), "{number}")
+      }
+
+      frame
+    })
+
+    expect frames[0] == frames[1]
+    expect frames[0].contains(
+      "<body>\n<section>\n1</section>\n<section>\n2</section>\n<section>\n3</section>\n</body>"
+    )
+  })
+}
+
 test "options that don't make a set are refused" with scenarios {
   with_tool(() => {
     for (options, reason) in [

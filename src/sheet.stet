@@ -13,7 +13,7 @@ const paper_corner = Place { x: 15.0, y: 236.0 }
 const body = Font { size: 3.7 }
 
 // This is given only the scene and the aims, so it can't show which one is the answer.
-pub fn draw(recipe: Recipe, scene: Scene, aims: [Spot], number: Int? = none) -> Text {
+pub fn draw(recipe: Recipe, scene: Scene, aims: [Spot], number: Int? = none) -> Html {
   svg.page(210, 297, "Bank Shot Puzzle", [
     heading(scene.bounces),
     scenery.sheet_number(Place { x: 80.0, y: 22.0 }, number),

@@ -18,15 +18,14 @@ pub data Font { size: F64, color: Str = ink, is_bold: Bool = false, anchor: Anch
 
 fn mm(length: F64) -> Text { length.to_fixed(2) }
 
-pub fn page(width: Int, height: Int, title: Str, shapes: [Html]) -> Text {
-  whole: Html = """
+pub fn page(width: Int, height: Int, title: Str, shapes: [Html]) -> Html {
+  """
     <svg xmlns="http://www.w3.org/2000/svg" width="{width}mm" height="{height}mm" viewBox="0 0 {width} {height}" font-family="Helvetica, Arial, sans-serif" stroke-linecap="round">
     <title>{title}</title>
     <rect width="{width}" height="{height}" fill="white"/>
     {shapes}</svg>
 
     """
-  whole.xml()
 }
 
 // The name says what the shapes show, for anyone who restyles or reads the file.
