@@ -1,0 +1,135 @@
+#!/usr/bin/env python3
+"""Makes class sets, solves every sheet from its picture, and checks the rules across each set."""
+
+import collections
+import math
+import os
+import re
+import resource
+import subprocess
+import xml.etree.ElementTree as ElementTree
+from pathlib import Path
+
+from solve import expect_on_a4, groups, solve, texts
+
+
+def command(options):
+    return [os.environ["PROGRAM"], *options.split()]
+
+
+def run(options):
+    return subprocess.run(command(options), capture_output=True, text=True)
+
+
+def contents(folder):
+    return {file.name: file.read_text() for file in Path(folder).iterdir()}
+
+
+def footer(page):
+    return texts(page)[-1].removeprefix("bank-shot ")
+
+
+def placings(solution):
+    """Returns the shooter, the target and the winning aim, in each way that the yard fits onto itself."""
+    [aim] = [point for letter, point, _ in solution.aims if letter == solution.answer]
+    points, (width, height) = (solution.shooter, solution.target, aim), solution.size
+    found = set()
+    for _ in range(4):
+        points, width, height = tuple((height - y, x) for x, y in points), height, width
+        if (width, height) == solution.size:
+            found |= {points, tuple((width - x, y) for x, y in points)}
+    return frozenset(found)
+
+
+def answer_is_farthest(solution):
+    room = {letter: min((x - a) ** 2 + (y - b) ** 2 for a, b in solution.blockers) for letter, (x, y), _ in solution.aims}
+    return room.pop(solution.answer) > max(room.values())
+
+
+def check_folder(folder, levels):
+    files, solutions = contents(folder), []
+    bounces = []
+    for first, last, count in re.findall(r"Sheets? (\d+)(?: to (\d+))?: (\d)", levels):
+        bounces += [int(count)] * (int(last or first) - int(first) + 1)
+    numbers = range(1, len(bounces) + 1)
+    pages = [f"{kind}-{number:02}.svg" for number in numbers for kind in ("sheet", "key")]
+    assert sorted(files) == sorted([*pages, "sheets.html", "answers.svg"])
+
+    answers = ElementTree.fromstring(files["answers.svg"])
+    expect_on_a4(answers, 210, 297)
+    shared = re.search(r"--aims .*?(?= --set)", footer(answers))[0]
+    for number, count, row in zip(numbers, bounces, groups(answers, "answer"), strict=True):
+        pair = [files[f"{kind}-{number:02}.svg"] for kind in ("sheet", "key")]
+        sheet, key = map(ElementTree.fromstring, pair)
+        seed = footer(sheet).split()[1]
+        solution = solve(f"--seed {seed} --bounces {count} {shared}", sheet, key)
+        assert texts(row) == [f"Sheet {number}", f"{count} bounce" + "s" * (count > 1), solution.answer]
+        solutions.append(solution)
+
+        unnumbered, labels = re.subn(f"<text .*>Sheet {number}</text>\n", "", "".join(pair))
+        assert labels == 2 and run(f"{footer(sheet)} --key /dev/stdout").stdout == unnumbered
+
+    assert re.findall(r"<svg .*?</svg>\n", files["sheets.html"], re.S) == [files[name] for name in pages[::2]]
+
+    cap = math.ceil(len(solutions) / len(solutions[0].aims)) + 1
+    assert len(set(map(placings, solutions))) == len(solutions), "a winning shot is repeated"
+    assert max(collections.Counter(each.answer for each in solutions).values()) <= cap, "a letter wins too often"
+    assert sum(map(answer_is_farthest, solutions)) <= cap, "the farthest aim wins too often"
+
+    assert run(footer(answers).replace("FOLDER", f"{folder}-again")).stdout == levels
+    assert contents(f"{folder}-again") == files, "the footer makes another set"
+
+
+def expect_set(options, levels):
+    result = run(options)
+    assert (result.returncode, result.stdout, result.stderr) == (0, levels, ""), result
+    check_folder(re.search(r"--dir (\S+)", options)[1], levels)
+
+
+def expect_failure(options, code, words):
+    """The time is the processor's, since other scripts run beside this one."""
+    before, started = sorted(Path().rglob("*")), resource.getrusage(resource.RUSAGE_CHILDREN).ru_utime
+    result = run(options)
+    assert resource.getrusage(resource.RUSAGE_CHILDREN).ru_utime - started < 10, f"{options} is too slow"
+    assert (result.returncode, result.stdout) == (code, "") and words in result.stderr, result
+    assert sorted(Path().rglob("*")) == before, f"{options} wrote something"
+
+
+expect_set("--set 30 --dir class --seed 7", "Sheets 1 to 30: 2 bounces\n")
+expect_failure("--set 10 --dir class --seed 8", 2, "must be empty")
+expect_set(
+    "--set 32 --dir ladder --bounces 1 --up-to 5 --on-grid --seed 18446744073709551615",
+    "Sheets 1 to 7: 1 bounce\nSheets 8 to 14: 2 bounces\nSheets 15 to 20: 3 bounces\n"
+    "Sheets 21 to 26: 4 bounces\nSheets 27 to 32: 5 bounces\n",
+)
+expect_set("--set 40 --dir starters --bounces 1 --aims 2 --seed 0", "Sheets 1 to 40: 1 bounce\n")
+expect_failure(
+    "--set 40 --dir club --on-grid --bounces 5 --aims 8 --width 8 --height 8 --seed 1",
+    1,
+    "too few fair layouts, so try a lower --set, fewer --bounces or --aims",
+)
+expect_set("--set 4 --dir club --up-to 4 --seed 1", "Sheets 1 to 2: 2 bounces\nSheet 3: 3 bounces\nSheet 4: 4 bounces\n")
+expect_failure("--set 3 --dir short --up-to 5 --seed 1", 2, "for each level")
+expect_failure("--on-grid --bounces 5 --width 11 --height 13 --seed 1", 1, "no fair layout")
+
+# This square yard has only 30 winning shots, so a set of 20 soon meets each one turned.
+expect_set("--set 20 --dir square --bounces 1 --width 8 --height 8 --on-grid --seed 1", "Sheets 1 to 20: 1 bounce\n")
+
+# These are about the slowest ways to fail.
+expect_failure("--set 40 --dir slow --bounces 5 --aims 8 --width 9 --height 9 --seed 1", 1, "too few")
+expect_failure("--on-grid --bounces 5 --width 15 --height 15 --seed 1", 1, "no fair layout")
+
+os.symlink("nowhere", "broken")
+expect_failure("--set 2 --dir broken", 2, "must be empty")
+expect_failure("--set 2 --dir class/answers.svg/below", 3, "the set is incomplete")
+
+# Of several runs into one empty folder, one saves its set, and the others add nothing to it.
+os.mkdir("race")
+racers = [
+    subprocess.Popen(command(f"--set {8 + seed} --dir race --seed {seed}"), stdout=subprocess.PIPE, text=True)
+    for seed in range(4)
+]
+results = [(racer.communicate()[0], racer.returncode) for racer in racers]
+[levels] = [printed for printed, code in results if code == 0]
+assert all(result in [(levels, 0), ("", 2), ("", 3)] for result in results), results
+check_folder("race", levels)
