@@ -21,13 +21,14 @@ def describe(sheet, key):
     return ", ".join([re.search(r"key: aim (\w)", key)[1], *layout])
 
 
-digest = hashlib.sha256()
-recipes = itertools.product(range(8, 17), range(8, 17), range(1, 6), range(2, 9))
-for seed, (width, height, bounces, aims) in enumerate(recipes):
-    options = f"--seed {seed} --bounces {bounces} --aims {aims} --width {width} --height {height}"
-    command = [os.environ["PROGRAM"], *options.split(), "--key", "/dev/stdout"]
-    pages = subprocess.run(command, check=True, stdout=subprocess.PIPE, text=True).stdout
-    sheet, key, _ = pages.split("</svg>")
-    digest.update(f"{options}: {describe(sheet, key)}\n".encode())
+if __name__ == "__main__":
+    digest = hashlib.sha256()
+    recipes = itertools.product(range(8, 17), range(8, 17), range(1, 6), range(2, 9))
+    for seed, (width, height, bounces, aims) in enumerate(recipes):
+        options = f"--seed {seed} --bounces {bounces} --aims {aims} --width {width} --height {height}"
+        command = [os.environ["PROGRAM"], *options.split(), "--key", "/dev/stdout"]
+        pages = subprocess.run(command, check=True, stdout=subprocess.PIPE, text=True).stdout
+        sheet, key, _ = pages.split("</svg>")
+        digest.update(f"{options}: {describe(sheet, key)}\n".encode())
 
-assert digest.hexdigest() == KNOWN_PUZZLES, f"a seed makes a different puzzle: {digest.hexdigest()}"
+    assert digest.hexdigest() == KNOWN_PUZZLES, f"a seed makes a different puzzle: {digest.hexdigest()}"
