@@ -1,12 +1,15 @@
 import cli
 import io
+import ./answers
 import ./bundle
 import ./class_set
 import ./key
 import ./maker { AimCount, Bounces, Recipe }
 import ./plan { Plan, SheetCount }
+import ./puzzle { Puzzle }
 import ./sheet
-import ./yard { Side, Yard }
+import ./shot { Scene }
+import ./yard { Side, Spot, Yard }
 
 // Makes a marble-shooting puzzle as an SVG page and its answer key as another, or a set for a
 // class.
@@ -31,27 +34,67 @@ data Options {
 
 Options is cli.Cli { dir as "--dir FOLDER" }
 
-// Both pages are drawn from the puzzle that was made for the recipe in their footers.
-claim before sheet.draw(recipe, scene, aims, _) {
-  any maker.make(asked, _) returned some(made) {
-    asked == recipe and made.scene == scene and made.shots.map(each => each.aim) == aims
+// Both pages are drawn from the puzzle that was made for the recipe in their footers. In a set,
+// that's the puzzle with their number.
+claim before sheet.draw(recipe, scene, aims, number) {
+  if number is some(shown) {
+    any class_set.make(_, _) returned some(made) {
+      1 <= shown <= made.plan.sheets
+        and made.recipes[shown - 1] == recipe
+        and is_shown(made.puzzles[shown - 1], scene, aims)
+    }
+  } else {
+    any maker.make(asked, _) returned some(made) { asked == recipe and is_shown(made, scene, aims) }
   }
 }
 
-claim before key.draw(recipe, solved, _) {
-  any maker.make(asked, _) returned some(made) { asked == recipe and made == solved }
+claim before key.draw(recipe, solved, number) {
+  if number is some(shown) {
+    any class_set.make(_, _) returned some(made) {
+      1 <= shown <= made.plan.sheets
+        and made.recipes[shown - 1] == recipe
+        and made.puzzles[shown - 1] == solved
+    }
+  } else {
+    any maker.make(asked, _) returned some(made) { asked == recipe and made == solved }
+  }
 }
 
-// One puzzle is made, from the options that were given.
+claim before answers.draw(listed) {
+  any class_set.make(_, _) returned some(made) { made == listed }
+}
+
+// One puzzle is made, or else one set, from the options that were given.
 claim before maker.make(recipe, _) {
-  not maker.make called and any cli.read<Options>(_, _, _, _, _) returned options {
-    recipe.yard.width == options.width
-      and recipe.yard.height == options.height
-      and recipe.bounces == options.bounces
-      and recipe.aims == options.aims
-      and recipe.on_grid == options.on_grid
-      and (options.seed is none or options.seed == recipe.seed)
+  any cli.read<Options>(_, _, _, _, _) returned options {
+    if options.set is none { not maker.make called and follows_options(recipe, options) }
   }
+}
+
+claim before class_set.make(plan, _) {
+  not class_set.make called and any cli.read<Options>(_, _, _, _, _) returned options {
+    follows_options(plan.easiest, options)
+      and options.set == plan.sheets
+      and plan.up_to == (options.up_to else options.bounces)
+  }
+}
+
+// Nothing of a set is written until the folder has been found free, and the search has succeeded.
+claim before save(folder, _) {
+  is_new_or_empty(folder) returned true and class_set.make(_, _) returned some(_)
+}
+
+spec fn is_shown(made: Puzzle, scene: Scene, aims: [Spot]) -> Bool {
+  made.scene == scene and made.shots.map(each => each.aim) == aims
+}
+
+spec fn follows_options(recipe: Recipe, options: Options) -> Bool {
+  recipe.yard.width == options.width
+    and recipe.yard.height == options.height
+    and recipe.bounces == options.bounces
+    and recipe.aims == options.aims
+    and recipe.on_grid == options.on_grid
+    and (options.seed is none or options.seed == recipe.seed)
 }
 
 fn main() -> u8 { make_pages(maker.usual_attempts) }
@@ -98,6 +141,8 @@ fn make_pages(max_attempts: Size) -> u8 {
 
 // Returns the exit code.
 fn make_set(plan: Plan, folder: Path) -> u8 {
+  claim never uses files except [is_new_or_empty, save]
+
   is_free = is_new_or_empty(folder) catch e { return report_incomplete(e) }
   if not is_free {
     return io.report(

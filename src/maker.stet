@@ -39,9 +39,11 @@ fn attempt(recipe: Recipe, edit rng: Rng) -> Puzzle? {
   answer = candidates[0]
   if not puzzle.scores_unblocked(scene, answer) { return none }
 
+  spec shooter = scene.shooter
   var decoys = List<Spot>()
   for tried, aim in candidates[1..] {
     invariant follows_recipe(scene, recipe) and decoys.size + 1 < recipe.aims
+    invariant scene.shooter == shooter
     invariant decoys.all_distinct(decoy => decoy)
     invariant every decoy in decoys {
       any i in 1..tried + 1 { candidates[i] == decoy }
@@ -55,12 +57,15 @@ fn attempt(recipe: Recipe, edit rng: Rng) -> Puzzle? {
 
   if decoys.size + 1 < recipe.aims { return none }
 
+  prove every aim in candidates { suits_the_grid(recipe, scene, aim) }
+  prove every decoy in decoys { suits_the_grid(recipe, scene, decoy) }
   puzzle.check(scene, lettered(scene.yard, answer, decoys)) catch _ { none }
 }
 
 // The aims that would score come first. One is the answer, and the rest make the best decoys.
 fn ranked_aims(recipe: Recipe, scene: Scene, edit rng: Rng) -> List<Spot> {
   claim result.all_distinct(aim => aim) and every aim in result { scene.yard.wall_spots().has(aim) }
+  claim every aim in result { suits_the_grid(recipe, scene, aim) }
 
   var aims = usable_aims(recipe, scene)
   rng.shuffle(edit aims)
@@ -75,6 +80,7 @@ fn lettered(yard: Yard, answer: Spot, decoys: [Spot]) -> List<Spot> {
     every decoy in decoys { yard.wall_spots().has(decoy) }
 
   claim goes_clockwise(yard, result) and result.size == decoys.size + 1
+  claim every aim in result { aim == answer or decoys.has(aim) }
 
   aims = yard.wall_spots().filter(aim => aim == answer or decoys.has(aim))
   proof pigeonhole(aims, aim => aim, decoys + [answer])
@@ -109,6 +115,7 @@ fn empty_scene(recipe: Recipe, spots: [Spot]) -> Scene? {
 // These don't depend on where the marbles are.
 fn usable_aims(recipe: Recipe, scene: Scene) -> List<Spot> {
   claim goes_clockwise(scene.yard, result)
+  claim every aim in result { suits_the_grid(recipe, scene, aim) }
 
   scene.yard.wall_spots().filter(aim => {
     puzzle.can_aim(scene, aim) and (not recipe.on_grid or is_usable_on_grid(scene, aim))
@@ -153,11 +160,13 @@ pub spec fn is_as_asked(made: Puzzle, recipe: Recipe) -> Bool {
   follows_recipe(made.scene, recipe)
     and made.shots.size == recipe.aims
     and goes_clockwise(recipe.yard, made.shots.map(each => each.aim))
-    and every each in made.shots { suits_the_grid(recipe, made.scene.shooter, each.aim) }
+    and every each in made.shots { suits_the_grid(recipe, made.scene, each.aim) }
 }
 
-pub spec fn suits_the_grid(recipe: Recipe, shooter: Spot, aim: Spot) -> Bool {
-  if recipe.on_grid { can_be_counted(recipe.yard, shooter, aim, recipe.bounces) }
+pub spec fn suits_the_grid(recipe: Recipe, scene: Scene, aim: Spot) -> Bool {
+  if recipe.on_grid {
+    can_be_counted(scene.yard, scene.shooter, aim, scene.bounces)
+  }
 }
 
 pub spec fn follows_recipe(scene: Scene, recipe: Recipe) -> Bool {
