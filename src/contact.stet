@@ -51,6 +51,7 @@ pub proof fn ends_on_first_marble(scene: Scene, fired: Shot) {
   prove every other in scene.blockers {
     if other != marble { is_reached_before(last, marble, other) }
   } by {
+    // A blocker that the leg also hits has its center farther on, so it's touched later.
     centers_give_the_order(last, marble, other)
   }
 }

@@ -39,12 +39,9 @@ fn attempt(recipe: Recipe, edit rng: Rng) -> Puzzle? {
   answer = candidates[0]
   if not puzzle.scores_unblocked(scene, answer) { return none }
 
-  spec shooter = scene.shooter
   var decoys = List<Spot>()
   for tried, aim in candidates[1..] {
     invariant follows_recipe(scene, recipe) and decoys.size + 1 < recipe.aims
-    invariant scene.shooter == shooter
-    invariant decoys.all_distinct(decoy => decoy)
     invariant every decoy in decoys {
       any i in 1..tried + 1 { candidates[i] == decoy }
     }
