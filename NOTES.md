@@ -64,6 +64,7 @@
   machine too. It takes under ten seconds, and may miss a rare layout or set that another seed finds.
 - In the 12 by 10 yard, every set without `--on-grid` succeeds. With it and five aims, so do single
   puzzles, and sets of up to eight sheets a level.
+- A set that fails for want of layouts says "too few", even if it found none.
 - Two sheets of a set may share a shooter and a target, if different aims win.
 - A folder that holds only hidden files isn't empty.
 - A set never replaces a file. If its save fails or is killed, the files so far stay, and `answers.svg`,

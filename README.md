@@ -13,6 +13,7 @@ Build it with `stet build`, which writes tmp/main.
 
     tmp/main --out puzzle.svg --key key.svg
     tmp/main --seed 7 --bounces 4 --aims 8 --width 16 --height 12 > hard.svg
+    tmp/main --set 30 --dir class --bounces 1 --up-to 3 --on-grid
 
 | Option | Meaning | Default |
 |-|-|-|
@@ -22,13 +23,65 @@ Build it with `stet build`, which writes tmp/main.
 | `--aims N` | 2 to 8 | 5 |
 | `--width N`, `--height N` | The yard's size, 8 to 16 squares | 12 by 10 |
 | `--on-grid` | Every shot bounces only where grid lines cross | anywhere |
-| `--seed N` | Make the same puzzle again | a new one |
+| `--seed N` | Make the same puzzle or set again | a new one |
+| `--set N` | Make a class set of 2 to 40 puzzles | one puzzle |
+| `--dir FOLDER` | Save the set here. It must be new or empty | |
+| `--up-to B` | Have the set rise from `--bounces` to B, at most 5 | one level |
 
 Each page's footer has the options that make it again, so you can get a key later. The exit code is 1
-if the search finds no fair layout, 2 for a wrong option, and 3 if a page can't be written. A closed pipe
-ends it quietly with 141.
+if the search finds no fair layout or too few, 2 for a wrong option or a folder that isn't empty, and 3
+if a page can't be written. A closed pipe ends it quietly with 141.
+
+## A class set
+
+`--set` needs `--dir`, and doesn't go with `--out` or `--key`. It prints which sheets are at each level,
+and saves these:
+
+| File | For | What it is |
+|-|-|-|
+| `sheets.html` | pupils | Every sheet, in order. Print it from a browser on A4, at 100% and with no margins |
+| `sheet-01.svg` onward | pupils | One sheet. Its footer makes that puzzle again, without the number |
+| `key-01.svg` onward | the teacher | That sheet's key |
+| `answers.svg` | the teacher | Each sheet's bounces and letter. Its footer makes the whole set again, in a FOLDER of your choice |
+
+The levels get equally many sheets, and any left over go one each to the easiest. If a save fails, the set
+is incomplete: empty the folder, and run the command again.
+
+No two sheets have the same shooter, target and winning aim, however the yard is flipped or turned. The
+*cap* is the sheets divided by the aims, rounded up, plus one, so it's 7 for 30 sheets with five aims. No
+letter wins on more sheets than that, and nor does the aim that's strictly the farthest from the blockers.
+
+Without `--on-grid`, the usual yard fills every set. Yards up to about 10 by 10 or 8 by 11 may have too
+few layouts for a large one.
+
+## Which yards suit `--on-grid`
+
+The usual 12 by 10 does. So does any yard with a side of 16, or with a side of 12 unless the other is 11.
+Sides of 11 and 13 are the worst. With five aims, this is the highest `--up-to` for a set of eight sheets
+a level, from `--bounces 1`. Each was tried with 40 seeds.
+
+| | 8 | 9 | 10 | 11 | 12 | 13 | 14 | 15 | 16 |
+|-|-|-|-|-|-|-|-|-|-|
+| **8** | 3 | 3 | 4 | 3 | 5 | 4 | 5 | 5 | 5 |
+| **9** | 3 | 2 | 3 | 2 | 5 | 3 | 3 | 5 | 5 |
+| **10** | 4 | 3 | 3 | 3 | 5 | 4 | 5 | 5 | 5 |
+| **11** | 3 | 2 | 3 | 2 | 4 | 2 | 5 | 4 | 5 |
+| **12** | 5 | 5 | 5 | 4 | 5 | 5 | 5 | 5 | 5 |
+| **13** | 4 | 3 | 4 | 2 | 5 | 2 | 4 | 4 | 5 |
+| **14** | 5 | 3 | 5 | 5 | 5 | 4 | 5 | 5 | 5 |
+| **15** | 5 | 5 | 5 | 4 | 5 | 4 | 5 | 4 | 5 |
+| **16** | 5 | 5 | 5 | 5 | 5 | 5 | 5 | 5 | 5 |
+
+A single puzzle with five aims works in every yard but these, either way round, which have no layout:
+
+- At three bounces or more: 11 by 11, 11 by 13 and 13 by 13.
+- At five: 8 by 11, 9 by 9, 9 by 10, 9 by 11, 10 by 11 and 15 by 15.
+
+More aims rule out more yards, but one or two bounces always work.
 
 ## Guessing
+
+This is about single puzzles without `--on-grid`. A set has its caps.
 
 With the default options, each letter is the answer about as often as any other. That isn't so with
 all options, least of all with many aims in a small yard. Every combination was tried once with seeds
@@ -49,7 +102,8 @@ also have few layouts, so different seeds often make the same puzzle. These were
 
 ## What's proved
 
-Whenever a page is drawn, it's from the one puzzle that was made for the options, and these hold.
+Whenever a page is drawn, it's from the one puzzle that was made for the options, or from the puzzle with
+its number in the one set that was made for them, and these hold.
 
 The layout:
 
@@ -75,9 +129,22 @@ Each shot:
   the edge.
 - Seen in the mirrored copies, all of the legs that it travels lie on the line from the shooter through
   the aim.
+- With `--on-grid`, it makes all of the stated number of bounces where grid lines cross, even past the
+  marble that stops it.
 
-The proofs stop in two places. The search isn't proved to find a layout, nor the check to accept a good
-one: each layout that's proposed is checked on every run, and what's proved is that one which passes has
+A set:
+
+- It has as many sheets as were asked for, rising through the levels, which are shared out as said above.
+- Each of its puzzles is the single puzzle for the options that its sheet and key are given for a footer.
+- No two have the same shooter, target and winning aim, however the yard is flipped or turned onto itself.
+- No letter wins on more sheets than the cap, and the answer is strictly the farthest aim from the
+  blockers on no more than the cap.
+- The list of answers is drawn from the same set as the sheets and the keys.
+- Saving it only begins once the search has succeeded, and the test for a new or empty folder has passed.
+  That test itself is only tested.
+
+The proofs stop in two places. The search isn't proved to find a layout or a set, nor the check to accept
+a good one: each that's proposed is checked on every run, and what's proved is that one which passes has
 these properties. And they end where drawing begins, so they say nothing of what's in the SVG, or of
 saving it.
 
@@ -90,17 +157,28 @@ the code that follows a shot or finds the answer, and only main can draw a fresh
 
 Only tested:
 
-- **Both pages.** test/solve.py measures 210 puzzles from their SVG, and solves them with its own exact
-  arithmetic. It checks each sheet's walls, grid, letters, instructions, worked bounces, legend and
-  footer, and compares each key's paths, mirrored marbles, bounce labels, fractions and footer with what
-  it found. It reads the shapes and doesn't render them, so it can't tell if one hides another.
+- **Both pages.** test/solve.py measures 270 puzzles, 60 of them on the grid, from their SVG, and solves
+  them with its own exact arithmetic. It checks each sheet's walls, grid, letters, instructions, worked
+  bounces, legend and footer, and compares each key's paths, mirrored marbles, bounce labels, fractions
+  and footer with what it found. It reads the shapes and doesn't render them, so it can't tell if one
+  hides another.
 - **That the puzzle page doesn't show the answer.** No aim is drawn differently from another, and the
   page around the yard is the same whichever letter wins.
 - **That the search succeeds, and that a seed keeps its puzzle.** test/every_recipe.py makes one puzzle
   for each of the 2,835 combinations of options, and checks that none has changed.
 - **Saving, and the exit codes.** test/outputs.py checks that neither page is lost under the other, with
-  links and redirections. No options are known that make the search give up, so the test of exit code 1
-  allows it one attempt in place of 5,000.
+  links and redirections. Off the grid, no options are known that make a single puzzle's search give up,
+  so that test of exit code 1 allows it one attempt in place of 5,000.
+- **A set's files.** test/sets.py solves every sheet of six sets, compares its key and its row in the list
+  of answers, checks the repeats and the caps from the pictures, and runs each set's and sheet's footer.
+  It also tries failures, their times, and several runs into one folder. test/printing.py prints
+  `sheets.html` from Chromium, if that's installed, and measures the pages. No other browser was tried.
+- **That a set is found, and that a seed keeps its set.** test/every_set.py makes the largest set for each
+  range of levels and each number of aims in the usual yard, and for each range on the grid with five
+  aims. test/grid_yards.py tries each yard above with one seed. That the listed yards have no layout at
+  all, and that one or two bounces always work, come from an exhaustive search that was run once.
+- **That a set's letters follow no pattern.** test/patterns.py tries to learn them from 200 sets, by a
+  sheet's number, its seed and the earlier answers. No clue may be right one time in four.
 - **How often each letter wins,** as far as Guessing says.
 
 `stet prove` checks the proofs, and `stet test --scripts` runs the tests. The scripts need python3.
