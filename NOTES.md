@@ -2,14 +2,11 @@
 
 ## Open questions about the spec
 
-- **Does a sheet's footer give its answer away?** Taken as no, since every footer has to make its puzzle
-  again. But a pupil who has the program can make that sheet's key from it. The set's own seed is only on
-  the list of answers.
-- **What counts as a pattern in the letters?** Taken as anything in a sheet's number, its seed or its
-  neighbors' letters that tells its own, beyond what the cap implies. So the letters aren't dealt out
-  evenly or in turn, one may win twice running, and one may not win at all.
-- **Which folder should the list of answers name in its footer?** Taken as `--dir FOLDER`, word for word.
-  The real one is no longer empty, and the command would be refused without any.
+- **What should a hint say when an aim is alone on its wall?** The aim is the first bounce, so naming that
+  wall would name the answer, against rule 6. That's about one usual sheet in four, and most with two aims.
+  Taken as: the rule wins, and the hint names more walls, as in "the top or left wall" (see Other rules).
+  If only those sheets differed, a pupil could learn that a wider hint, or a missing one, means the lone
+  letter. So where just one aim is alone, the aims on one other wall get the same wider hint.
 
 ## Rules that must always hold
 
@@ -19,7 +16,8 @@
 3. No offered shot strikes a corner, or comes near one.
 4. Every hit and every miss is plain enough to judge with a pencil and ruler.
 5. The straight line in the key is the bouncing path, seen in the mirrored yards.
-6. Nothing that a pupil is handed gives an answer away.
+6. Nothing that a pupil is handed gives an answer away. So a hint always leaves at least two aims to try,
+   even for a pupil who knows how hints are chosen.
 7. The same options and seed make the same puzzle or set, in later versions too, since a printed footer
    is the way back to its keys. A sheet from a set is the single puzzle that its own footer makes.
 8. With `--on-grid`, every offered shot makes all of the stated number of bounces where grid lines cross,
@@ -31,6 +29,8 @@
     than that. Nor is the answer strictly the farthest aim from its nearest blocker's center on more.
 12. A set is only saved in a new or empty folder, so that old keys never end up beside new sheets.
 13. A search that fails relaxes no rule and writes nothing.
+14. A hint is never false.
+15. The same options and seed give the same puzzles, letters and sheet numbers, with or without `--hint`.
 
 ## Other rules
 
@@ -69,3 +69,14 @@
 - A folder that holds only hidden files isn't empty.
 - A set never replaces a file. If its save fails or is killed, the files so far stay, and `answers.svg`,
   which is saved last, is missing.
+- A sheet's footer doesn't count as giving its answer away, though a pupil who has the program can make
+  that sheet's key from it. The set's own seed is only on the list of answers.
+- A set's letters follow no pattern: nothing in a sheet's number, its seed or its neighbors' letters tells
+  its own, beyond what the cap implies. So one may win twice running, and one may not win at all.
+- The footer of the list of answers says `--dir FOLDER`, word for word.
+- A hint names just the wall of the winning shot's first bounce, unless that wall is *pooled*, and then it
+  names all of the pooled walls, clockwise from the top. The walls that have one aim each are pooled. If
+  there's only one of those, so is the wall with the next fewest aims, not counting empty walls, and the
+  first clockwise from the top if two tie.
+- A hint may rule out no aim. With two aims it never rules one out.
+- A hint covers nothing, even with the largest yard, and moves nothing else on the sheet.
