@@ -3,10 +3,11 @@
 ## Open questions about the spec
 
 - **What should a hint say when an aim is alone on its wall?** The aim is the first bounce, so naming that
-  wall would name the answer, against rule 6. That's about one usual sheet in four, and most with two aims.
+  wall would name the answer, against rule 6. That's about three usual sheets in ten, and most with two aims.
   Taken as: the rule wins, and the hint names more walls, as in "the top or left wall" (see Other rules).
   If only those sheets differed, a pupil could learn that a wider hint, or a missing one, means the lone
-  letter. So where just one aim is alone, the aims on one other wall get the same wider hint.
+  letter. So where just one aim is alone, the aims on one other wall get the same wider hint. That's
+  another two usual sheets in ten, which could have the one wall if that risk is acceptable.
 
 ## Rules that must always hold
 
@@ -78,5 +79,5 @@
   names all of the pooled walls, clockwise from the top. The walls that have one aim each are pooled. If
   there's only one of those, so is the wall with the next fewest aims, not counting empty walls, and the
   first clockwise from the top if two tie.
-- A hint may rule out no aim. With two aims it never rules one out.
+- A hint may rule out no aim. With two or three aims it never rules one out.
 - A hint covers nothing, even with the largest yard, and moves nothing else on the sheet.

@@ -11,7 +11,7 @@ const row_height = 6.0  // The largest set's rows end just above the footer.
 const plain = Font { size: 4.0 }
 const bold = Font { size: 4.0, is_bold: true }
 
-pub fn draw(made: ClassSet) -> Text {
+pub fn draw(made: ClassSet, is_hinted: Bool) -> Text {
   var rows = List<Html>()
   for i, solved in made.puzzles {
     rows.push(row(Place { x: 15.0, y: 42.0 + row_height * F64(i) }, i + 1, solved))
@@ -25,7 +25,12 @@ pub fn draw(made: ClassSet) -> Text {
       plain,
     ),
     Html.join(rows),
-    scenery.footer(Place { x: 15.0, y: 288.0 }, made.plan.easiest, set_options(made.plan)),
+    scenery.footer(
+      Place { x: 15.0, y: 288.0 },
+      made.plan.easiest,
+      is_hinted,
+      set_options(made.plan),
+    ),
   ]).xml()
 }
 

@@ -22,7 +22,7 @@ data Frame { top_left: Place, width: F64, height: F64 }
 // Something on the page that a label shouldn't cover.
 data Disc { center: Place, radius: F64 }
 
-pub fn draw(recipe: Recipe, solved: Puzzle, number: Int? = none) -> Text {
+pub fn draw(recipe: Recipe, solved: Puzzle, is_hinted: Bool, number: Int? = none) -> Text {
   scene = solved.scene
   answer = solved.shots[solved.answer]
   letter = scenery.letter(solved.answer)
@@ -58,7 +58,7 @@ pub fn draw(recipe: Recipe, solved: Puzzle, number: Int? = none) -> Text {
     ),
     svg.text(Place { x: 12.0, y: 142.0 }, "Why the other aims fail", caption),
     wrong_aims(Frame { top_left: Place { x: 12.0, y: 146.0 }, width: 110.0, height: 52.0 }, solved),
-    scenery.footer(Place { x: 12.0, y: 202.0 }, recipe),
+    scenery.footer(Place { x: 12.0, y: 202.0 }, recipe, is_hinted),
   ]).xml()
 }
 

@@ -3,6 +3,7 @@ import io
 import ./answers
 import ./bundle
 import ./class_set
+import ./hint
 import ./key
 import ./maker { AimCount, Bounces, Recipe }
 import ./plan { Plan, SheetCount }
@@ -22,6 +23,7 @@ data Options {
   width: Side = 12,      // the yard's width in squares
   height: Side = 10,     // the yard's height in squares
   on_grid: Bool,         // make every shot bounce only where grid lines cross
+  hint: Bool,            // say on the sheet where the first bounce is
   set: SheetCount?,      // make a class set of this many puzzles
   dir: cli.File?,        // save the set in this new or empty folder
   up_to: Bounces?,       // have the set rise from --bounces to this many
@@ -36,7 +38,7 @@ Options is cli.Cli { dir as "--dir FOLDER" }
 
 // Both pages are drawn from the puzzle that was made for the recipe in their footers. In a set,
 // that's the puzzle with their number.
-claim before sheet.draw(recipe, scene, aims, number) {
+claim before sheet.draw(recipe, scene, aims, _, number) {
   if number is some(shown) {
     any class_set.make(_, _) returned some(made) {
       1 <= shown <= made.plan.sheets
@@ -48,7 +50,7 @@ claim before sheet.draw(recipe, scene, aims, number) {
   }
 }
 
-claim before key.draw(recipe, solved, number) {
+claim before key.draw(recipe, solved, _, number) {
   if number is some(shown) {
     any class_set.make(_, _) returned some(made) {
       1 <= shown <= made.plan.sheets
@@ -60,7 +62,7 @@ claim before key.draw(recipe, solved, number) {
   }
 }
 
-claim before answers.draw(listed) {
+claim before answers.draw(listed, _) {
   any class_set.make(_, _) returned some(made) { made == listed }
 }
 
@@ -114,7 +116,7 @@ fn make_pages(max_attempts: Size) -> u8 {
 
   if options.set is some(sheets) and options.dir is some(dir) {
     plan = Plan { easiest: recipe, up_to: options.up_to else options.bounces, sheets }
-    return make_set(plan, dir.path())
+    return make_set(plan, dir.path(), options.hint)
   }
 
   made = maker.make(recipe, max_attempts) else return io.report(
@@ -122,7 +124,8 @@ fn make_pages(max_attempts: Size) -> u8 {
     "bank-shot: seed {recipe.seed} found no fair layout, so try {easier_options(recipe)}",
   )
 
-  page = sheet.draw(recipe, made.scene, made.shots.map(each => each.aim)).xml()
+  hint_walls = if options.hint { hint.walls(made) } else { none }
+  page = sheet.draw(recipe, made.scene, made.shots.map(each => each.aim), hint_walls).xml()
   io.save_or_print(options.out?.path(), add => add(page)) catch e {
     return io.report(3, "bank-shot: can't write the puzzle: {e}")
   }
@@ -132,7 +135,7 @@ fn make_pages(max_attempts: Size) -> u8 {
   // If the puzzle's file is new, it couldn't be recognized under another name until now.
   if refuse_shared_file(options) is some(code) { return code }
 
-  io.save_or_print(key_file.path(), add => add(key.draw(recipe, made))) catch e {
+  io.save_or_print(key_file.path(), add => add(key.draw(recipe, made, options.hint))) catch e {
     return io.report(3, "bank-shot: can't write the key: {e}")
   }
 
@@ -140,7 +143,7 @@ fn make_pages(max_attempts: Size) -> u8 {
 }
 
 // Returns the exit code.
-fn make_set(plan: Plan, folder: Path) -> u8 {
+fn make_set(plan: Plan, folder: Path, is_hinted: Bool) -> u8 {
   claim never uses files except [is_new_or_empty, save]
 
   is_free = is_new_or_empty(folder) catch e { return report_incomplete(e) }
@@ -160,7 +163,7 @@ fn make_set(plan: Plan, folder: Path) -> u8 {
     )
   }
 
-  save(folder, bundle.draw(made)) catch e { return report_incomplete(e) }
+  save(folder, bundle.draw(made, is_hinted)) catch e { return report_incomplete(e) }
   for level in plan.levels() { Console.print(level.summary()) }
   0
 }

@@ -29,7 +29,7 @@ test "the usual puzzle has 2 bounces and 5 aims, in a yard of 12 by 10" with sce
 
 test "a new puzzle's footer makes it again" with scenarios {
   with_tool(() => {
-    options = each("--aims 4 --height 13", "--on-grid")
+    options = each("--aims 4 --height 13", "--on-grid", "--hint")
     page = run_command(options).stdout
     expect run_command(footer_options(page)).stdout == page
     expect run_command(options).stdout != page
@@ -114,7 +114,8 @@ test "a page that can't be saved is reported" with scenarios {
 test "a yard with no layout on the grid is reported, with the options to ease" with scenarios {
   set_time_limit(120s)
   with_tool(() => {
-    run = run_command("--on-grid --bounces 5 --width 11 --height 13 --seed 1 --out p.svg")
+    options = "--on-grid --bounces 5 --width 11 --height 13 --seed 1"
+    run = run_command(each("{options} --out p.svg", "--hint {options}"))
     expect run == CommandResult {
       exit_code: 1,
       stderr: "bank-shot: seed 1 found no fair layout, so try fewer --bounces or --aims, or another --width or --height, or leave out --on-grid\n",
@@ -155,7 +156,9 @@ fn without_lines_that_have(page: Str, words: Str) -> Text {
 
 test "a set's pages are numbered, and are otherwise what their footers make" with scenarios {
   with_tool(() => {
-    expect run_command("--set 4 --dir year/club --up-to 4 --seed 1 {each("", "--on-grid")}")
+    expect run_command(
+      "--set 4 --dir year/club --up-to 4 --seed 1 {each("", "--on-grid", "--hint")}"
+    )
       == CommandResult {
         stdout: "Sheets 1 to 2: 2 bounces\nSheet 3: 3 bounces\nSheet 4: 4 bounces\n",
       }
@@ -176,7 +179,8 @@ test "a set's pages are numbered, and are otherwise what their footers make" wit
 
 test "the list of answers agrees with the keys, and its footer makes the set again" with scenarios {
   with_tool(() => {
-    run = run_command("--set 3 --dir class --aims 4 {each("", "--up-to 3 --on-grid --width 9")}")
+    options = each("", "--up-to 3 --on-grid --width 9", "--hint")
+    run = run_command("--set 3 --dir class --aims 4 {options}")
     list = saved("class/answers.svg")
     expect run_command(footer_options(list)) == run
     expect saved("FOLDER/answers.svg") == list
@@ -248,5 +252,78 @@ test "a set that can't be saved is reported as incomplete" with scenarios {
     run = run_command("--set 3 --dir class")
     expect run.exit_code == 3 and run.stdout == "" and run.stderr.contains("the set is incomplete")
     expect read_file("class/answers.svg") is none
+  })
+}
+
+fn expect_hint(page: Str, walls: Str) {
+  expect page.count("Hint") == 1
+    and page.contains(">Hint: the first bounce is on the {walls} wall.<")
+}
+
+fn without_hint_option(page: Str) -> Text {
+  expect footer_options(page).count(" --hint") == 1
+  page.replace(" --hint", "")
+}
+
+test "a hint adds a line to the sheet and a word to the footers, and nothing else" with scenarios {
+  with_tool(() => {
+    (options, walls, answer) = each(
+      ("--seed 3", "left", "E"),
+      ("--seed 18", "right", "C"),
+      ("--on-grid --bounces 1 --seed 16", "bottom", "D"),
+      ("--bounces 5 --aims 8 --width 16 --height 16 --seed 2", "top", "B"),
+    )
+
+    expect run_command("--hint {options} --out p.svg --key k.svg") == CommandResult {}
+    expect_hint(saved("p.svg"), walls)
+    expect saved("k.svg").contains("key: aim {answer}<")
+    expect without_lines_that_have(without_hint_option(saved("p.svg")), ">Hint: ")
+      == run_command("{options} --key plain.svg").stdout
+    expect without_hint_option(saved("k.svg")) == saved("plain.svg")
+  })
+}
+
+test "a hinted set is the plain one with a hint on each sheet" with scenarios {
+  with_tool(() => {
+    options = "--set 3 --up-to 3 --aims 8 --seed 3"
+    levels = CommandResult { stdout: "Sheets 1 to 2: 2 bounces\nSheet 3: 3 bounces\n" }
+    expect run_command("{options} --dir helped --hint") == levels
+    expect run_command("{options} --dir plain") == levels
+
+    for (number, walls, answer) in [(1, "bottom", "F"), (2, "top", "C"), (3, "left", "G")] {
+      page = saved("helped/sheet-0{number}.svg")
+      key_page = saved("helped/key-0{number}.svg")
+      expect_hint(page, walls)
+      expect key_page.contains("key: aim {answer}<") and saved("helped/sheets.html").contains(page)
+      expect without_lines_that_have(without_hint_option(page), ">Hint: ")
+        == saved("plain/sheet-0{number}.svg")
+      expect without_hint_option(key_page) == saved("plain/key-0{number}.svg")
+    }
+
+    expect without_hint_option(saved("helped/answers.svg")) == saved("plain/answers.svg")
+
+    again = run_command("{options} --dir helped --hint")
+    expect again.exit_code == 2 and again.stdout == "" and again.stderr.contains("empty")
+  })
+}
+
+test "--hint takes no value, and may come last" with scenarios {
+  with_tool(() => {
+    run = run_command("{each("--hint top", "--hint=top")} --seed 4 --out p.svg")
+    expect run.exit_code == 2 and run.stdout == "" and read_file("p.svg") is none
+
+    expect run_command("--seed 18 --out p.svg --hint") == CommandResult {}
+    expect_hint(saved("p.svg"), "right")
+  })
+}
+
+test "a hint doesn't single out an aim that's alone on its wall" with scenarios {
+  with_tool(() => {
+    // The answers are the lone aims on the bottom wall and the right.
+    expect_hint(run_command("--hint --seed 5").stdout, "top or bottom")
+    expect_hint(run_command("--hint --seed 6").stdout, "top or right")
+
+    // Here the answer shares the right wall, and the only lone aim is at the top.
+    expect_hint(run_command("--hint --seed 9").stdout, "top or right")
   })
 }

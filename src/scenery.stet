@@ -122,11 +122,12 @@ pub fn sheet_number(baseline: Place, number: Int?) -> Html {
 }
 
 // Says how to make the same puzzle or set again, which also pairs a sheet with its key.
-pub fn footer(baseline: Place, recipe: Recipe, set_options: Str = "") -> Html {
+pub fn footer(baseline: Place, recipe: Recipe, is_hinted: Bool, set_options: Str = "") -> Html {
   options = "--seed {recipe.seed} --bounces {recipe.bounces} --aims {recipe.aims}"
   size = "--width {recipe.yard.width} --height {recipe.yard.height}"
   on_grid = if recipe.on_grid { " --on-grid" } else { "" }
-  svg.text(baseline, "bank-shot {options} {size}{on_grid}{set_options}", Font {
+  hint = if is_hinted { " --hint" } else { "" }
+  svg.text(baseline, "bank-shot {options} {size}{on_grid}{hint}{set_options}", Font {
     size: 2.6,
     color: svg.soft_ink,
   })

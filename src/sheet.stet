@@ -5,23 +5,31 @@ import ./maker { Recipe }
 import ./scenery { View }
 import ./shot { Scene }
 import ./svg { Font, Pen, Place }
-import ./yard { Spot }
+import ./yard { Spot, Wall }
 
 const square = 10.0
 const paper_side = 18  // The squared paper has room for the largest yard and its letters.
 const paper_corner = Place { x: 15.0, y: 236.0 }
 const body = Font { size: 3.7 }
 
-// This is given only the scene and the aims, so it can't show which one is the answer.
-pub fn draw(recipe: Recipe, scene: Scene, aims: [Spot], number: Int? = none) -> Html {
+// This is given only the scene, the aims and any hint's walls, so it can't show which aim is the
+// answer.
+pub fn draw(
+  recipe: Recipe,
+  scene: Scene,
+  aims: [Spot],
+  hint_walls: List<Wall>?,
+  number: Int? = none,
+) -> Html {
   svg.page(210, 297, "Bank Shot Puzzle", [
     heading(scene.bounces),
+    hint_line(Place { x: 15.0, y: 53.5 }, hint_walls),
     scenery.sheet_number(Place { x: 80.0, y: 22.0 }, number),
     yard_on_paper(scene, aims),
     legend(Place { x: 15.0, y: 246.0 }),
     bounce_diagram(Place { x: 172.0, y: 273.0 }),
     answer_line(Place { x: 15.0, y: 278.0 }, aims.size),
-    scenery.footer(Place { x: 15.0, y: 288.0 }, recipe),
+    scenery.footer(Place { x: 15.0, y: 288.0 }, recipe, is_hinted: hint_walls is not none),
   ])
 }
 
@@ -47,6 +55,19 @@ fn heading(bounces: Size) -> Html {
       body,
     ),
   ])
+}
+
+// This follows the instructions, and ends just above the letters of the tallest yard.
+fn hint_line(baseline: Place, walls: List<Wall>?) -> Html {
+  named = walls else return ""
+  svg.text(baseline, "Hint: the first bounce is on the {one_of(named)} wall.", body)
+}
+
+// Gives "top", "top or left" or "top, right or left".
+fn one_of(walls: [Wall]) -> Text {
+  names = walls.map(wall => wall.name)
+  last = names.size - 1
+  if last == 0 { names[0] } else { "{names[..last].join(", ")} or {names[last]}" }
 }
 
 fn yard_on_paper(scene: Scene, aims: [Spot]) -> Html {
