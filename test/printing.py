@@ -28,8 +28,8 @@ def page_drawings(pdf):
         yield zlib.decompress(re.search(rb"\n%s 0 obj.*?stream\n(.*?)endstream" % number, pdf, re.S)[1])
 
 
-for sheets in (2, 40):
-    subprocess.run([os.environ["PROGRAM"], *f"--set {sheets} --dir set --seed 1".split()], check=True)
+for sheets, options in [(2, ""), (40, ""), (3, "--hint --width 16 --height 16")]:
+    subprocess.run([os.environ["PROGRAM"], *f"--set {sheets} --dir set --seed 1 {options}".split()], check=True)
     os.rename("set/sheets.html", "alone.html")
     shutil.rmtree("set")
     pdf = print_to_pdf("alone.html")

@@ -115,6 +115,16 @@ expect_failure("--on-grid --bounces 5 --width 11 --height 13 --seed 1", 1, "no f
 # This square yard has only 30 winning shots, so a set of 20 soon meets each one turned.
 expect_set("--set 20 --dir square --bounces 1 --width 8 --height 8 --on-grid --seed 1", "Sheets 1 to 20: 1 bounce\n")
 
+# A printed set's footer, with --hint, makes a copy that differs only in its hints and its footers.
+plain = contents("ladder")
+result = run(footer(ElementTree.fromstring(plain["answers.svg"])).replace("FOLDER", "helped --hint"))
+assert result.returncode == 0 and "--hint" in contents("helped")["answers.svg"], result
+check_folder("helped", result.stdout)
+assert {name: re.sub(" --hint|<text .*>Hint: .*\n", "", page) for name, page in contents("helped").items()} == plain
+expect_set(
+    "--set 40 --dir largest --bounces 5 --aims 8 --width 16 --height 16 --seed 1 --hint", "Sheets 1 to 40: 5 bounces\n"
+)
+
 # These are about the slowest ways to fail.
 expect_failure("--set 40 --dir slow --bounces 5 --aims 8 --width 9 --height 9 --seed 1", 1, "too few")
 expect_failure("--on-grid --bounces 5 --width 15 --height 15 --seed 1", 1, "no fair layout")

@@ -1,6 +1,7 @@
 #!/usr/bin/env python3
 """Solves printed puzzles from the picture alone, as a pupil would, and marks each one's key."""
 
+import collections
 import itertools
 import math
 import os
@@ -64,6 +65,25 @@ def expect_no_hint(sheet):
     choices = [text for text in sheet.findall(SVG + "text") if len(text.text) == 1]
     for alike in (groups(yard, "aim"), groups(yard, "blocker"), choices):
         assert len(set(map(look, alike))) == 1, "one of them stands out"
+
+
+def hints(page):
+    return [text for text in page.iter(SVG + "text") if text.text.startswith("Hint")]
+
+
+def expect_room_for_hint(sheet):
+    """It's the next line of the instructions, in their type, and its tails end above the paper and the letters."""
+    [hint], [yard] = hints(sheet), groups(sheet, "yard")
+    first, second = ([text for text in sheet.findall(SVG + "text") if rule in text.text][0] for rule in RULES[1:3])
+    assert look(hint) == look(second) and hint.get("x") == second.get("x")
+    [a], [b], [c, size] = numbers(first, "y"), numbers(second, "y"), numbers(hint, "y", "font-size")
+    assert c - b == b - a
+
+    tops = [min(numbers(line, "y1", "y2")) for line in yard.iter(SVG + "line")]
+    for circle in yard.iter(SVG + "circle"):
+        y, radius, outline = numbers(circle, "cy", "r", "stroke-width")
+        tops.append(y - radius - outline / 2)
+    assert c + size * Fraction(3, 10) < min(tops), "the hint covers something"
 
 
 class Picture:
@@ -239,6 +259,24 @@ class Solution:
             bounces = roll(self.size, self.shooter, aim, self.bounces)[1:-1]
             assert all(value.denominator == 1 for point in bounces for value in point), f"{letter} is off the grid"
 
+    def expect_hint(self, sheet):
+        """The hint is true, leaves a choice of aims, and is as exact as NOTES.md allows."""
+        width, height = self.size
+        walls = {
+            letter: "top" if y == height else "right" if x == width else "bottom" if y == 0 else "left"
+            for letter, (x, y), _ in self.aims
+        }
+        [hint] = hints(sheet)
+        named = re.split(", | or ", re.fullmatch(r"Hint: the first bounce is on the (.*) wall\.", hint.text)[1])
+        assert walls[self.answer] in named, "the hint is false"
+        assert sum(wall in named for wall in walls.values()) >= 2, "the hint gives the answer away"
+
+        counts = collections.Counter(walls.values())  # This goes clockwise, as the letters do.
+        rising = sorted(counts, key=counts.get)
+        lone = list(counts.values()).count(1)
+        pool = rising[: 2 if lone == 1 else lone]
+        assert named == ([wall for wall in counts if wall in pool] if walls[self.answer] in pool else [walls[self.answer]])
+
     def expect_layout(self, picture):
         pieces, aims = [self.shooter, self.target] + self.blockers, [aim for _, aim, _ in self.aims]
         assert all(value.denominator == 1 for point in pieces + aims for value in point)
@@ -360,6 +398,11 @@ def solve(options, sheet, key):
         assert (solution.size, solution.bounces, len(solution.paths)) == ((width, height), bounces, aims)
         if "--on-grid" in options:
             solution.expect_on_grid()
+        if "--hint" in options:
+            solution.expect_hint(sheet)
+            expect_room_for_hint(sheet)
+        else:
+            assert not hints(sheet), "no hint was asked for"
         solution.mark(key)
         return solution
     except Exception:
@@ -377,3 +420,4 @@ def solve_each(sizes, aim_counts, flags=""):
 if __name__ == "__main__":
     solve_each([(8, 8), (16, 16), (8, 16), (16, 8), (12, 10), (11, 13)], range(2, 9))
     solve_each([(16, 16), (8, 12), (15, 10), (12, 10)], [2, 5, 8], " --on-grid")
+    solve_each([(16, 16), (8, 8), (12, 10)], range(2, 9), " --hint")
