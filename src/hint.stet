@@ -1,18 +1,37 @@
 // Which walls a hint names. The aim is the first bounce, so to name a wall that has only one aim
 // would be to name the answer.
 
+import ./course { Leg, ends_at, runs_to_wall }
 import ./puzzle { Puzzle }
-import ./yard { Wall }
+import ./yard { Spot, Wall, Yard }
 
 const clockwise: [Wall] = [:top, :right, :bottom, :left]
 
-// The winning shot's first bounce is on one of these, and so is some wrong shot's.
 pub fn walls(solved: Puzzle) -> List<Wall> {
-  walls_for(solved.shots.map(each => each.legs[0].wall), solved.answer)
+  claim is_fair(solved, result)
+
+  firsts = solved.shots.map(each => each.legs[0].wall)
+  named = walls_for(firsts, solved.answer)
+  proof has_a_double(firsts, solved.answer)
+  prove every i in 0..firsts.size {
+    if named.has(firsts[i]) { is_on_one_of(solved.scene.yard, solved.shots[i].aim, named) }
+  } by {
+    ends_on_its_wall(solved.scene.yard, solved.shots[i].legs[0], solved.shots[i].aim, named)
+  }
+
+  named
 }
 
 // `firsts` has the wall of each shot's first bounce.
 fn walls_for(firsts: [Wall], answer: Size) -> List<Wall> {
+  claim result.has(firsts[answer])
+
+  // It's the one wall if that has another aim, unless exactly one aim is alone on its wall.
+  claim if firsts.count(wall => wall == firsts[answer]) > 1
+      and Wall.all.count(wall => firsts.count(each => each == wall) == 1) != 1 {
+    result == [firsts[answer]]
+  }
+
   pool = pooled(firsts)
   if pool.has(firsts[answer]) { pool } else { [firsts[answer]] }
 }
@@ -20,6 +39,14 @@ fn walls_for(firsts: [Wall], answer: Size) -> List<Wall> {
 // Returns the walls that are only ever named together. This isn't told the answer, so that the form
 // of a hint can't give it away either.
 fn pooled(firsts: [Wall]) -> List<Wall> {
+  claim every wall in result {
+    firsts.has(wall) and any other in result { other != wall }
+  }
+
+  claim every wall: Wall {
+    if aims_on(firsts, wall) == 1 { result.has(wall) }
+  }
+
   lone = clockwise.filter(wall => aims_on(firsts, wall) == 1)
   if lone.size != 1 { return lone }
 
@@ -29,3 +56,42 @@ fn pooled(firsts: [Wall]) -> List<Wall> {
 }
 
 fn aims_on(firsts: [Wall], wall: Wall) -> Int { firsts.count(each => each == wall) }
+
+// The winning aim is on one of the named walls, and so is a wrong one.
+pub spec fn is_fair(solved: Puzzle, named: [Wall]) -> Bool {
+  is_on_one_of(solved.scene.yard, solved.shots[solved.answer].aim, named)
+    and any i in 0..solved.shots.size {
+      i != solved.answer and is_on_one_of(solved.scene.yard, solved.shots[i].aim, named)
+    }
+}
+
+pub spec fn is_on_one_of(yard: Yard, spot: Spot, named: [Wall]) -> Bool {
+  (spot.y == yard.height and named.has(:top))
+    or (spot.x == yard.width and named.has(:right))
+    or (spot.y == 0 and named.has(:bottom))
+    or (spot.x == 0 and named.has(:left))
+}
+
+// Another aim would get the very same hint if it were the answer, so knowing how hints are chosen
+// doesn't single one out.
+pub proof fn has_a_double(firsts: [Wall], answer: Size) {
+  require firsts.size >= 2, answer < firsts.size
+
+  claim any other in 0..firsts.size {
+    other != answer and walls_for(firsts, other) == walls_for(firsts, answer)
+  }
+
+  if pooled(firsts) returns pool {
+    if pool.has(firsts[answer]) {
+      prove any other in 0..firsts.size { other != answer and pool.has(firsts[other]) }
+    } else {
+      prove any other in 0..firsts.size { other != answer and firsts[other] == firsts[answer] }
+    }
+  }
+}
+
+proof fn ends_on_its_wall(yard: Yard, leg: Leg, aim: Spot, named: [Wall]) {
+  require runs_to_wall(yard, leg), ends_at(leg, aim)
+
+  claim if named.has(leg.wall) { is_on_one_of(yard, aim, named) }
+}

@@ -1,5 +1,4 @@
 import ./maker { Recipe }
-import ./yard { Yard }
 
 // Returns the hint that each aim would get if it were the answer.
 fn hints(firsts: [Wall]) -> List<Text> {

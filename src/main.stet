@@ -10,7 +10,7 @@ import ./plan { Plan, SheetCount }
 import ./puzzle { Puzzle }
 import ./sheet
 import ./shot { Scene }
-import ./yard { Side, Spot, Yard }
+import ./yard { Side, Spot, Wall, Yard }
 
 // Makes a marble-shooting puzzle as an SVG page and its answer key as another, or a set for a
 // class.
@@ -38,15 +38,17 @@ Options is cli.Cli { dir as "--dir FOLDER" }
 
 // Both pages are drawn from the puzzle that was made for the recipe in their footers. In a set,
 // that's the puzzle with their number.
-claim before sheet.draw(recipe, scene, aims, _, number) {
+claim before sheet.draw(recipe, scene, aims, hint_walls, number) {
   if number is some(shown) {
     any class_set.make(_, _) returned some(made) {
       1 <= shown <= made.plan.sheets
         and made.recipes[shown - 1] == recipe
-        and is_shown(made.puzzles[shown - 1], scene, aims)
+        and is_shown(made.puzzles[shown - 1], scene, aims, hint_walls)
     }
   } else {
-    any maker.make(asked, _) returned some(made) { asked == recipe and is_shown(made, scene, aims) }
+    any maker.make(asked, _) returned some(made) {
+      asked == recipe and is_shown(made, scene, aims, hint_walls)
+    }
   }
 }
 
@@ -86,8 +88,10 @@ claim before save(folder, _) {
   is_new_or_empty(folder) returned true and class_set.make(_, _) returned some(_)
 }
 
-spec fn is_shown(made: Puzzle, scene: Scene, aims: [Spot]) -> Bool {
-  made.scene == scene and made.shots.map(each => each.aim) == aims
+spec fn is_shown(made: Puzzle, scene: Scene, aims: [Spot], hint_walls: List<Wall>?) -> Bool {
+  made.scene == scene
+    and made.shots.map(each => each.aim) == aims
+    and if hint_walls is some(named) { hint.is_fair(made, named) }
 }
 
 spec fn follows_options(recipe: Recipe, options: Options) -> Bool {
