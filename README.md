@@ -23,6 +23,7 @@ Build it with `stet build`, which writes tmp/main.
 | `--aims N` | 2 to 8 | 5 |
 | `--width N`, `--height N` | The yard's size, 8 to 16 squares | 12 by 10 |
 | `--on-grid` | Every shot bounces only where grid lines cross | anywhere |
+| `--hint` | The sheet says which wall the first bounce is on | no hint |
 | `--seed N` | Make the same puzzle or set again | a new one |
 | `--set N` | Make a class set of 2 to 40 puzzles | one puzzle |
 | `--dir FOLDER` | Save the set here. It must be new or empty | |
@@ -54,6 +55,31 @@ letter wins on more sheets than that, and nor does the aim that's strictly the f
 Without `--on-grid`, the usual yard fills every set. Yards up to about 10 by 10 or 8 by 11 may have too
 few layouts for a large one.
 
+## Hints
+
+`--hint` adds a line to a sheet's instructions, and `--hint` to every footer. The puzzles, the letters and
+the sheet numbers stay the same, so hinted sheets are marked from the same answers.
+
+    Hint: the first bounce is on the top wall.
+
+To make a hinted copy of a set that's already printed, copy the options from the footer of its
+`answers.svg`, add `--hint`, and put a new folder in place of FOLDER. If the footer is
+
+    bank-shot --seed 7 --bounces 2 --aims 5 --width 12 --height 10 --set 30 --dir FOLDER
+
+then run this, and print `helped/sheets.html`, or just the sheets that you need:
+
+    tmp/main --seed 7 --bounces 2 --aims 5 --width 12 --height 10 --set 30 --dir helped --hint
+
+A sheet's own footer, with `--hint`, makes a hinted copy of that one puzzle, without its number.
+
+A hint never gives the answer away. Naming a wall with only one aim would, so such a wall is named along
+with others: `Hint: the first bounce is on the top or left wall.` The same goes for one more wall if just
+one aim is alone, or pupils could learn that a wider hint means that aim. NOTES.md has the exact rule.
+
+Hints work best with many aims. In seeds 0 to 999 of the usual yard, counted once, 49% named a single wall
+with five aims, and 72% with eight. With two or three aims, a hint rules none out.
+
 ## Which yards suit `--on-grid`
 
 The usual 12 by 10 does. So does any yard with a side of 16, or with a side of 12 unless the other is 11.
@@ -81,7 +107,7 @@ More aims rule out more yards, but one or two bounces always work.
 
 ## Guessing
 
-This is about single puzzles without `--on-grid`. A set has its caps.
+This is about single puzzles without `--on-grid` or `--hint`. A set has its caps.
 
 With the default options, each letter is the answer about as often as any other. That isn't so with
 all options, least of all with many aims in a small yard. Every combination was tried once with seeds
@@ -132,6 +158,15 @@ Each shot:
 - With `--on-grid`, it makes all of the stated number of bounces where grid lines cross, even past the
   marble that stops it.
 
+A hint:
+
+- The winning aim, which is the first bounce, is on a wall that it names, and so is a wrong aim.
+- The rule that chooses the walls would give the very same ones if some other aim were the answer.
+- That rule gives just one wall if the answer shares it, unless exactly one aim is alone on its wall.
+- The search is given the same options with or without `--hint`.
+
+That `--hint` puts a hint on the sheet, and its wording, are only tested.
+
 A set:
 
 - It has as many sheets as were asked for, rising through the levels, which are shared out as said above.
@@ -153,23 +188,27 @@ saving it.
 Checked on every run: an overflow in the arithmetic would stop the program.
 
 Checked by the compiler, from the limits in package.stet: the code that draws the puzzle page can't call
-the code that follows a shot or finds the answer, and only main can draw a fresh seed or read the clock.
+the code that follows a shot, finds the answer or chooses a hint, and only main can draw a fresh seed or
+read the clock.
 
 Only tested:
 
-- **Both pages.** test/solve.py measures 270 puzzles, 60 of them on the grid, from their SVG, and solves
-  them with its own exact arithmetic. It checks each sheet's walls, grid, letters, instructions, worked
-  bounces, legend and footer, and compares each key's paths, mirrored marbles, bounce labels, fractions
-  and footer with what it found. It reads the shapes and doesn't render them, so it can't tell if one
-  hides another.
+- **Both pages.** test/solve.py measures 375 puzzles, 60 on the grid and 105 with hints, from their SVG,
+  and solves them with its own exact arithmetic. It checks each sheet's walls, grid, letters,
+  instructions, worked bounces, legend and footer, and compares each key's paths, mirrored marbles,
+  bounce labels, fractions and footer with what it found. It reads the shapes and doesn't render them, so
+  it can't tell if one hides another.
 - **That the puzzle page doesn't show the answer.** No aim is drawn differently from another, and the
-  page around the yard is the same whichever letter wins.
+  page around the yard is the same whichever letter wins, apart from any hint.
+- **A hint's line.** test/solve.py checks its walls against the picture, and that it's in the
+  instructions' type and ends above the yard's letters. Other tests compare hinted pages with plain ones,
+  which differ only in that line and the footers.
 - **That the search succeeds, and that a seed keeps its puzzle.** test/every_recipe.py makes one puzzle
   for each of the 2,835 combinations of options, and checks that none has changed.
 - **Saving, and the exit codes.** test/outputs.py checks that neither page is lost under the other, with
   links and redirections. Off the grid, no options are known that make a single puzzle's search give up,
   so that test of exit code 1 allows it one attempt in place of 5,000.
-- **A set's files.** test/sets.py solves every sheet of six sets, compares its key and its row in the list
+- **A set's files.** test/sets.py solves every sheet of eight sets, compares its key and its row in the list
   of answers, checks the repeats and the caps from the pictures, and runs each set's and sheet's footer.
   It also tries failures, their times, and several runs into one folder. test/printing.py prints
   `sheets.html` from Chromium, if that's installed, and measures the pages. No other browser was tried.
