@@ -128,8 +128,8 @@ also have few layouts, so different seeds often make the same puzzle. These were
 
 ## What's proved
 
-Whenever a page is drawn, it's from the one puzzle that was made for the options, or from the puzzle with
-its number in the one set that was made for them, and these hold.
+A run makes one puzzle or one set, from the options that you gave. A sheet and its key are drawn from that
+same puzzle, or in a set, from the puzzle with their number. These rules hold for every puzzle.
 
 The layout:
 
@@ -160,28 +160,36 @@ Each shot:
 
 A hint:
 
-- The winning aim, which is the first bounce, is on a wall that it names, and so is a wrong aim.
-- The rule that chooses the walls would give the very same ones if some other aim were the answer.
-- That rule gives just one wall if the answer shares it, unless exactly one aim is alone on its wall.
-- The search is given the same options with or without `--hint`.
+- It's true: the winning aim, which is the first bounce, is on a wall that it names.
+- It leaves a choice: at least one wrong aim is on a named wall too.
+- The search for a puzzle or a set gets the same options and seed, with or without `--hint`.
 
-That `--hint` puts a hint on the sheet, and its wording, are only tested.
+Two more things are proved of the rule that chooses a hint's walls:
+
+- Knowing the rule doesn't reveal the answer: some other aim would get the very same hint if it won.
+- If the answer shares its wall with another aim, the rule names only that wall. The exception is a puzzle
+  in which exactly one aim has a wall to itself.
+
+That a sheet's hint follows this rule is only tested: the proofs would allow a hint that named every wall.
+It's also only tested that `--hint` puts the line on the sheet, and how it's worded.
 
 A set:
 
 - It has as many sheets as were asked for, rising through the levels, which are shared out as said above.
-- Each of its puzzles is the single puzzle for the options that its sheet and key are given for a footer.
+- Each of its puzzles can be made again alone, from the options chosen for its sheet's and key's footers.
 - No two have the same shooter, target and winning aim, however the yard is flipped or turned onto itself.
 - No letter wins on more sheets than the cap, and the answer is strictly the farthest aim from the
   blockers on no more than the cap.
 - The list of answers is drawn from the same set as the sheets and the keys.
-- Saving it only begins once the search has succeeded, and the test for a new or empty folder has passed.
-  That test itself is only tested.
+- Nothing is saved until the whole set has been found, and the folder has been judged new or empty.
+  That it's judged rightly is only tested.
 
-The proofs stop in two places. The search isn't proved to find a layout or a set, nor the check to accept
-a good one: each that's proposed is checked on every run, and what's proved is that one which passes has
-these properties. And they end where drawing begins, so they say nothing of what's in the SVG, or of
-saving it.
+Two gaps apply to all of these rules:
+
+- The search isn't proved to succeed. Every layout or set that it proposes is checked, on every run. What's
+  proved is that one which passes the check follows the rules, and not that a good one always passes.
+- The proofs end where drawing begins. What a page shows, including its answer letter and its footer, and
+  which file it's saved in, are only tested.
 
 ## What's only checked or tested
 
