@@ -1,4 +1,4 @@
-import server/scenarios { CommandResult, read_file, run_command, write_file }
+import server/scenarios { CommandResult, main_host, read_file, run_command, write_file }
 
 fn with_tool(scene: fn()) { scenarios.run(main, autostart: false, scene) }
 
@@ -108,6 +108,37 @@ test "a page that can't be saved is reported" with scenarios {
 
     lost_key = run_command("--out p.svg --key nowhere/k.svg")
     expect lost_key.exit_code == 3 and lost_key.stderr.contains("can't write the key")
+  })
+}
+
+test "a key that's too large to save leaves the old puzzle beside the old key" with scenarios {
+  with_tool(() => {
+    expect run_command("--seed 1 --out p.svg --key k.svg") == CommandResult {}
+    (page, key_page) = (saved("p.svg"), saved("k.svg"))
+
+    main_host().edit_disk(disk => { disk.max_file_size = 32 * 1024 })
+    run = run_command("--seed 2 --out p.svg --key k.svg")
+    expect run.exit_code == 3 and run.stderr.contains("can't write the key")
+    expect saved("p.svg") == page and saved("k.svg") == key_page
+  })
+}
+
+test "a key whose folder is missing leaves no puzzle" with scenarios {
+  with_tool(() => {
+    run = run_command("--seed 2 --out p.svg --key missing/k.svg")
+    expect run.exit_code == 3 and run.stdout == "" and run.stderr.contains("key")
+    expect run_command("--set 2 --dir p.svg --seed 1")
+      == CommandResult { stdout: "Sheets 1 to 2: 2 bounces\n" }
+  })
+}
+
+test "a folder in the key's place leaves the old files" with scenarios {
+  with_tool(() => {
+    write_file("p.svg", "last week's puzzle\n")
+    write_file("keys/k.svg", "last week's key\n")
+    run = run_command("--seed 2 --out p.svg --key keys")
+    expect run.exit_code == 3 and run.stdout == "" and run.stderr.contains("keys")
+    expect saved("p.svg") == "last week's puzzle\n" and saved("keys/k.svg") == "last week's key\n"
   })
 }
 
