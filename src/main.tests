@@ -1,3 +1,5 @@
+import file_details
+import system { FakeDisk }
 import server/scenarios { CommandResult, main_host, read_file, run_command, write_file }
 
 fn with_tool(scene: fn()) { scenarios.run(main, autostart: false, scene) }
@@ -140,6 +142,76 @@ test "a folder in the key's place leaves the old files" with scenarios {
     expect run.exit_code == 3 and run.stdout == "" and run.stderr.contains("keys")
     expect saved("p.svg") == "last week's puzzle\n" and saved("keys/k.svg") == "last week's key\n"
   })
+}
+
+type Trouble = one_call_fails | syncs_fail | disk_fills
+
+// A later step lets a run get further before it meets the trouble.
+fn cause(edit disk: FakeDisk, trouble: Trouble, step: Int) {
+  match trouble {
+    :one_call_fails => disk.failing_calls = [step]
+    :syncs_fail => disk.syncs_before_failure = step
+    :disk_fills => disk.free_bytes = step * 4096
+  }
+}
+
+fn mend(edit disk: FakeDisk) {
+  disk.failing_calls = []
+  disk.syncs_before_failure = none
+  disk.free_bytes = 1_000_000
+}
+
+// This leaves out std's hidden drafts, since a failing call may be the one that would remove them.
+fn all_files() -> Map<Text, List<u8>> {
+  var files = main_host().edit_disk(disk => copy disk.files)
+  files.retain((name, _) => not name.ends_with(".saving~"))
+  files
+}
+
+// Makes a puzzle on a disk that's as `prepare` leaves it. Returns whether it met the trouble.
+fn expect_both_or_neither(trouble: Trouble, step: Int, prepare: fn()) -> Bool {
+  command = "--seed 2 --bounces 1 --aims 2 --width 8 --height 8 --out p.svg --key k.svg"
+  var has_met_trouble = true
+  with_tool(() => {
+    prepare()
+    before = all_files()
+    main_host().edit_disk(disk => cause(edit disk, trouble, step))
+    run = run_command(command)
+    after = all_files()
+    if run.exit_code != 0 {
+      expect run.exit_code == 3 and run.stderr.contains("can't write")
+      expect after == before
+      return
+    }
+
+    // A run may get past a call that fails.
+    has_met_trouble =
+      trouble == :one_call_fails and main_host().edit_disk(disk => disk.failing_calls.is_empty())
+    main_host().edit_disk(disk => mend(edit disk))
+    expect run_command(command) == CommandResult {} and all_files() == after
+  })
+
+  has_met_trouble
+}
+
+test "wherever the disk fails, a run saves both pages or changes no file" with scenarios {
+  set_time_limit(120s)
+  trouble = each(Trouble.all)
+  old_files = each("", "p.svg", "k.svg", "p.svg k.svg")
+  is_linked = each(false, true)
+  var step = 0
+  while expect_both_or_neither(trouble, step, () => {
+    if is_linked {
+      file_details.make_symlink("real-p.svg", "p.svg")
+      file_details.make_symlink("real-k.svg", "k.svg")
+    }
+
+    for name in old_files.words() {
+      write_file(if is_linked { "real-{name}" } else { name }, "last week's {name}")
+    }
+  }) {
+    step += 1
+  }
 }
 
 test "a yard with no layout on the grid is reported, with the options to ease" with scenarios {
