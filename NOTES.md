@@ -32,6 +32,7 @@
 13. A search that fails relaxes no rule and writes nothing.
 14. A hint is never false.
 15. The same options and seed give the same puzzles, letters and sheet numbers, with or without `--hint`.
+16. A run that can't write one of its two files changes neither. README.md gives the limits.
 
 ## Other rules
 
@@ -55,11 +56,10 @@
 - In the key's mirrored yards, a bounce's label may cover the edge of a marble where there's no room.
 - Aims are lettered clockwise from the top left corner.
 - `--out` and `--key` replace files that are already there. If the two pages would go to one file, by
-  any names or by redirection, the command is refused and the file is left as it was. If that file
-  is new, it gets the puzzle first. Without `--out`, `--key /dev/stdout` may print the key after the
-  puzzle, to a pipe or a terminal.
-- A single puzzle is saved before its key. If saving the key then fails, or the command is killed, an
-  older key stays beside the new puzzle, and only their footers show it.
+  any names or by redirection, the command is refused and the file is left as it was, or absent.
+  Without `--out`, `--key /dev/stdout` may print the key after the puzzle, to a pipe or a terminal.
+- A printed puzzle comes out before its key is tried. A key is printed only once its puzzle has been
+  printed or written in full, though the puzzle's file is replaced after that.
 - With `--on-grid`, the wall after a shot's last bounce may be met between grid lines.
 - A search gives up after a fixed amount of work, and not by the clock, so that a footer works on a slow
   machine too. It takes under ten seconds, and may miss a rare layout or set that another seed finds.

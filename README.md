@@ -33,6 +33,15 @@ Each page's footer has the options that make it again, so you can get a key late
 if the search finds no fair layout or too few, 2 for a wrong option or a folder that isn't empty, and 3
 if a page can't be written. A closed pipe ends it quietly with 141.
 
+If either the puzzle or its key can't be written, both files stay as they were, or absent if they were
+absent. That has limits, and after one of these, check that the two pages' footers match:
+
+- A page that was already printed, to a pipe, a terminal or a file named with `>`, can't be taken back.
+- A run that's killed, or loses power, may have replaced only one of the files.
+- Two runs at once with the same files may leave one's puzzle beside the other's key.
+- If a save fails at its very last step, what was replaced is put back as a copy. Should that fail too,
+  the message says `can't put a file back as it was`.
+
 ## A class set
 
 `--set` needs `--dir`, and doesn't go with `--out` or `--key`. It prints which sheets are at each level,
@@ -216,6 +225,8 @@ Only tested:
 - **Saving, and the exit codes.** test/outputs.py checks that neither page is lost under the other, with
   links and redirections. Off the grid, no options are known that make a single puzzle's search give up,
   so that test of exit code 1 allows it one attempt in place of 5,000.
+- **That a run saves both pages or neither.** A simulated disk fails at each step in turn, and
+  test/lost_pages.py loses each page to real size limits, missing folders and closed pipes.
 - **A set's files.** test/sets.py solves every sheet of eight sets, compares its key and its row in the list
   of answers, checks the repeats and the caps from the pictures, and runs each set's and sheet's footer.
   It also tries failures, their times, and several runs into one folder. test/printing.py prints

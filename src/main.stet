@@ -1,4 +1,8 @@
+part saving
+
 import cli
+import file_changes
+import file_details
 import io
 import ./answers
 import ./bundle
@@ -11,6 +15,8 @@ import ./puzzle { Puzzle }
 import ./sheet
 import ./shot { Scene }
 import ./yard { Side, Spot, Wall, Yard }
+
+const closed_pipe_code: u8 = 141  // A shell gives this for a program that a closed pipe ended.
 
 // Makes a marble-shooting puzzle as an SVG page and its answer key as another, or a set for a
 // class.
@@ -130,20 +136,28 @@ fn make_pages(max_attempts: Size) -> u8 {
 
   hint_walls = if options.hint { hint.walls(made) } else { none }
   page = sheet.draw(recipe, made.scene, made.shots.map(each => each.aim), hint_walls).xml()
-  io.save_or_print(options.out?.path(), add => add(page)) catch e {
-    return io.report(3, "bank-shot: can't write the puzzle: {e}")
+  key_file = options.key else {
+    io.save_or_print(options.out?.path(), add => add(page)) catch e {
+      return report_unwritten(:puzzle(e))
+    }
+
+    return 0
   }
 
-  key_file = options.key else return 0
-
-  // If the puzzle's file is new, it couldn't be recognized under another name until now.
-  if refuse_shared_file(options) is some(code) { return code }
-
-  io.save_or_print(key_file.path(), add => add(key.draw(recipe, made, options.hint))) catch e {
-    return io.report(3, "bank-shot: can't write the key: {e}")
+  write_both(options.out, page, key_file, key.draw(recipe, made, options.hint)) catch e {
+    return report_unwritten(e)
   }
 
   0
+}
+
+fn report_unwritten(why: Unwritten) -> u8 {
+  match why {
+    :puzzle(reason) => io.report(3, "bank-shot: can't write the puzzle: {reason}")
+    :key(reason) => io.report(3, "bank-shot: can't write the key: {reason}")
+    :shared_file => io.report(2, "bank-shot: the puzzle and its key can't go to the same file")
+    :closed_pipe => closed_pipe_code
+  }
 }
 
 // Returns the exit code.
@@ -201,7 +215,7 @@ fn refuse_shared_file(options: Options) -> u8? {
   }
 
   if not is_shared { return none }
-  io.report(2, "bank-shot: the puzzle and its key can't go to the same file")
+  report_unwritten(:shared_file)
 }
 
 fn share_a_file(out: cli.File?, key_file: cli.File) -> Bool {

@@ -90,7 +90,7 @@ test "the key never takes the puzzle's place" with scenarios {
       stderr: "bank-shot: the puzzle and its key can't go to the same file\n",
     }
 
-    expect read_file("p.svg") == run_command("--seed 7").stdout
+    expect read_file("p.svg") is none
   })
 }
 
@@ -162,9 +162,10 @@ fn mend(edit disk: FakeDisk) {
 }
 
 // This leaves out std's hidden drafts, since a failing call may be the one that would remove them.
+// It also leaves out files that no longer have a name, which the fake lists under a zero byte.
 fn all_files() -> Map<Text, List<u8>> {
   var files = main_host().edit_disk(disk => copy disk.files)
-  files.retain((name, _) => not name.ends_with(".saving~"))
+  files.retain((name, _) => not name.ends_with(".saving~") and name[0] != 0)
   files
 }
 

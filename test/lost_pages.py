@@ -68,3 +68,9 @@ for out, key in [("first", "second"), ("first", "new-k.svg"), ("new-p.svg", "sec
     piped = {name: Path(name).read_text() for name in (out, key) if Path(name).is_fifo()}
     assert run.wait() == 0
     assert [piped.get(name) or Path(name).read_text() for name in (out, key)] == [Path(name).read_text() for name in ("p.svg", "k.svg")]
+
+# So does a link to standard output.
+os.symlink(STDOUT, "to-stdout")
+for options, page in [("--out to-stdout --key new-k.svg", "p.svg"), ("--out new-p.svg --key to-stdout", "k.svg")]:
+    run = subprocess.run(COMMAND + options.split(), capture_output=True, text=True)
+    assert (run.returncode, run.stdout, run.stderr) == (0, Path(page).read_text(), ""), run

@@ -47,8 +47,7 @@ def check(folder, out, key, stdout, is_old):
     else:
         assert run.returncode == 2 and run.stderr, "one place for both pages isn't refused"
         for name, old in before.items():
-            new = PUZZLE if FILES[name] == place(out) and name != "hard" else None
-            assert read(name) == (new if old is None else old), f"{name} has changed"
+            assert read(name) == old, f"{name} has changed"
 
 
 names = [*FILES, STDOUT]

@@ -1,0 +1,92 @@
+// Writes a puzzle and its key, so that a run which can't write both changes neither's file.
+
+part of main
+
+type Unwritten = puzzle(io.Error) | key(io.Error) | shared_file | closed_pipe
+
+// What was at a path before this run. An open file can still be read once it has been replaced.
+type Earlier { stat: io.Stat?, opened: io.File? }
+
+// The key is written while the puzzle is still a draft, so nothing is replaced until there has been
+// room for both. A rename or a sync can still fail after that, and then the files are put back.
+fn write_both(out: cli.File?, page: Str, key_file: cli.File, key_page: Str) {
+  old_puzzle = remember(out?.path()) catch e { fail Unwritten.puzzle(e) }
+  old_key = remember(key_file.path()) catch e { fail Unwritten.key(e) }
+
+  write_around(out?.path(), page, () => {
+    write_key(key_file.path(), key_page) catch io.Error(e) { fail Unwritten.key(e) }
+
+    // If the key's file is new, it couldn't be recognized under another name until now.
+    is_shared = share_a_file(out, key_file) catch e { fail Unwritten.key(e) }
+    if is_shared { fail Unwritten.shared_file }
+  }) catch e {
+    if out is some(file) {
+      put_back(file.path(), page, old_puzzle) catch why { log_not_put_back(why) }
+    }
+
+    put_back(key_file.path(), key_page, old_key) catch why { log_not_put_back(why) }
+    match e {
+      io.Error(reason) => fail Unwritten.puzzle(reason)
+      Unwritten(reason) => fail reason
+    }
+  }
+}
+
+// Writes a page in full, and calls `meanwhile` before it replaces its file.
+fn write_around<E>(file: Path?, page: Str, meanwhile: fn() fails E | io.Error) {
+  if file is some(path) {
+    // A link is resolved first, or std would log a refusal of one that leads to standard output.
+    var has_draft = false
+    file_changes.save_by_writer(file_details.resolve_link(path), draft => {
+      has_draft = true
+      draft.add(page)
+      draft.sync()
+      meanwhile()
+    }) catch io.Error(e) {
+      if has_draft or e.reason is not :not_file | :invalid | :denied { fail e }
+    }
+
+    if has_draft { return }
+  }
+
+  // A pipe or a device can't have a draft. If a file was refused one, it's refused again here.
+  io.save_or_print(file, add => add(page))
+  meanwhile()
+}
+
+fn write_key(path: Path, page: Str) {
+  is_pipe = io.stat(path)?.kind is some(:pipe | :socket)
+  if not (is_pipe and io.is_same_file("/dev/stdout", path)) {
+    return io.save_or_print(path, add => add(page))
+  }
+
+  // At a closed pipe, `save_or_print` would end the program, and leave the puzzle's draft behind.
+  io.write_stdout(page) catch io.Error { reason: :closed, .. } { fail Unwritten.closed_pipe }
+}
+
+fn remember(file: Path?) -> Earlier {
+  path = file else return Earlier { stat: none, opened: none }
+  stat = io.stat(path)
+  if stat?.kind != :file { return Earlier { stat, opened: none } }
+
+  // A file that can't be read may still be replaced.
+  Earlier { stat, opened: io.open(path) catch io.Error { reason: :denied, .. } { none } }
+}
+
+// Undoes the save of a page, if there was one. It doesn't sync, since that may be what's failing.
+fn put_back(path: Path, page: Str, earlier: Earlier) {
+  now = io.stat(path) else return
+  if earlier.stat is some(was) and was.is_same_file(now) { return }
+  if io.read(path) != page.bytes { return }  // It's not this run's to undo.
+
+  if earlier.stat is none {
+    return io.remove(file_details.resolve_link(path), durable: false)
+  }
+
+  opened = earlier.opened else fail io.error(path, :denied)
+  io.save(path, opened.read_all(), durable: false)
+}
+
+fn log_not_put_back(reason: io.Error) {
+  Log.line("bank-shot: can't put a file back as it was: {reason}")
+}
