@@ -300,6 +300,22 @@ test "the list of answers agrees with the keys, and its footer makes the set aga
   })
 }
 
+test "the list of answers gives each sheet's seed, and says to match them" with scenarios {
+  with_tool(() => {
+    expect run_command("--set 30 --seed 1 --dir class")
+      == CommandResult { stdout: "Sheets 1 to 30: 2 bounces\n" }
+    list = saved("class/answers.svg")
+    rows = list.split_text("<g class='answer'>").list()
+    for (number, seed, answer) in [(1, 83777, "B"), (2, 527089, "C"), (3, 235827, "B")] {
+      expect rows[number].contains(">seed {seed}<") and rows[number].contains(">{answer}<")
+    }
+
+    expect list.contains(
+      ">Before marking a sheet, match the seed in its footer with the seed in its row.<"
+    )
+  })
+}
+
 test "sheets.html has the sheets in order, and is otherwise the same for every set" with scenarios {
   with_tool(() => {
     frames = [1, 2].map(seed => {
