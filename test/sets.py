@@ -2,6 +2,7 @@
 """Makes class sets, solves every sheet from its picture, and checks the rules across each set."""
 
 import collections
+import itertools
 import math
 import os
 import re
@@ -10,7 +11,7 @@ import subprocess
 import xml.etree.ElementTree as ElementTree
 from pathlib import Path
 
-from solve import expect_on_a4, groups, solve, texts
+from solve import SVG, expect_on_a4, groups, solve, texts
 
 
 def command(options):
@@ -46,6 +47,23 @@ def answer_is_farthest(solution):
     return room.pop(solution.answer) > max(room.values())
 
 
+def box(shape):
+    """Returns a shape's left, top, right and bottom. A letter is taken to be wider than Helvetica's average."""
+    x, y = float(shape.get("x")), float(shape.get("y"))
+    if shape.tag == SVG + "rect":
+        return x, y, x + float(shape.get("width")), y + float(shape.get("height"))
+    size = float(shape.get("font-size"))
+    return x, y - size, x + 0.55 * size * len(shape.text), y + 0.3 * size
+
+
+def expect_nothing_covered(answers):
+    """No words are under a later shape, or within 5 mm of the paper's right or bottom edge."""
+    shapes = [(shape.text, box(shape)) for shape in answers.iter() if "x" in shape.attrib]
+    assert all(right < 205 and bottom < 292 for _, (_, _, right, bottom) in shapes), "the list doesn't fit"
+    for (words, a), (_, b) in itertools.combinations(shapes, 2):
+        assert not (words and a[0] < b[2] and b[0] < a[2] and a[1] < b[3] and b[1] < a[3]), f"{words} is covered"
+
+
 def check_folder(folder, levels):
     files, solutions = contents(folder), []
     bounces = []
@@ -57,13 +75,15 @@ def check_folder(folder, levels):
 
     answers = ElementTree.fromstring(files["answers.svg"])
     expect_on_a4(answers, 210, 297)
+    expect_nothing_covered(answers)
     shared = re.search(r"--aims .*?(?= --set)", footer(answers))[0]
     for number, count, row in zip(numbers, bounces, groups(answers, "answer"), strict=True):
         pair = [files[f"{kind}-{number:02}.svg"] for kind in ("sheet", "key")]
         sheet, key = map(ElementTree.fromstring, pair)
         seed = footer(sheet).split()[1]
         solution = solve(f"--seed {seed} --bounces {count} {shared}", sheet, key)
-        assert texts(row) == [f"Sheet {number}", f"{count} bounce" + "s" * (count > 1), solution.answer]
+        assert texts(row) == [f"Sheet {number}", f"{count} bounce" + "s" * (count > 1), solution.answer, f"seed {seed}"]
+        assert seed != footer(answers).split()[1], "the set's own seed is on a sheet"
         solutions.append(solution)
 
         unnumbered, labels = re.subn(f"<text .*>Sheet {number}</text>\n", "", "".join(pair))
