@@ -23,7 +23,7 @@
    is the way back to its keys. A sheet from a set is the single puzzle that its own footer makes.
 8. With `--on-grid`, every offered shot makes all of the stated number of bounces where grid lines cross,
    including those that it would make if no marble stopped it.
-9. A set's list of answers, its keys and its sheets agree.
+9. A set's list of answers, its keys and its sheets agree, and each row gives the seed in its sheet's footer.
 10. No two sheets of a set have the same shooter, target and winning aim, even after the yard is flipped
     or turned onto itself.
 11. A set's cap is its sheets divided by the aims, rounded up, plus one. No letter wins on more sheets

@@ -52,7 +52,10 @@ and saves these:
 | `sheets.html` | pupils | Every sheet, in order. Print it from a browser on A4, at 100% and with no margins |
 | `sheet-01.svg` onward | pupils | One sheet. Its footer makes that puzzle again, without the number |
 | `key-01.svg` onward | the teacher | That sheet's key |
-| `answers.svg` | the teacher | Each sheet's bounces and letter. Its footer makes the whole set again, in a FOLDER of your choice |
+| `answers.svg` | the teacher | Each sheet's bounces, letter and seed. Its footer makes the whole set again, in a FOLDER of your choice |
+
+Before marking a sheet, match the seed in its footer with the seed in its row of `answers.svg`. If they
+differ, the list belongs to another set.
 
 The levels get equally many sheets, and any left over go one each to the easiest. If a save fails, the set
 is incomplete: empty the folder, and run the command again.

@@ -14,7 +14,8 @@ const bold = Font { size: 4.0, is_bold: true }
 pub fn draw(made: ClassSet, is_hinted: Bool) -> Text {
   var rows = List<Html>()
   for i, solved in made.puzzles {
-    rows.push(row(Place { x: 15.0, y: 42.0 + row_height * F64(i) }, i + 1, solved))
+    left = Place { x: 15.0, y: 46.0 + row_height * F64(i) }
+    rows.push(row(left, i + 1, solved, made.recipes[i].seed))
   }
 
   svg.page(210, 297, "Bank Shot Answers", [
@@ -22,6 +23,11 @@ pub fn draw(made: ClassSet, is_hinted: Bool) -> Text {
     svg.text(
       Place { x: 15.0, y: 31.0 },
       "The winning aim on each sheet. Keep this page from the pupils.",
+      plain,
+    ),
+    svg.text(
+      Place { x: 15.0, y: 37.0 },
+      "Before marking a sheet, match the seed in its footer with the seed in its row.",
       plain,
     ),
     Html.join(rows),
@@ -34,13 +40,14 @@ pub fn draw(made: ClassSet, is_hinted: Bool) -> Text {
   ]).xml()
 }
 
-fn row(left: Place, number: Int, solved: Puzzle) -> Html {
+fn row(left: Place, number: Int, solved: Puzzle, seed: u64) -> Html {
   stripe = if number % 2 == 1 { "#e9f0f6" } else { "white" }
   svg.group("answer", [
-    svg.rectangle(left.moved(0.0, -4.4), 78.0, row_height, stripe),
+    svg.rectangle(left.moved(0.0, -4.4), 110.0, row_height, stripe),
     svg.text(left.moved(2.0, 0.0), "Sheet {number}", plain),
     svg.text(left.moved(32.0, 0.0), solved.scene.bounces.with_noun("bounce", "bounces"), plain),
     svg.text(left.moved(68.0, 0.0), scenery.letter(solved.answer), bold),
+    svg.text(left.moved(82.0, 0.0), "seed {seed}", plain),
   ])
 }
 
