@@ -1,5 +1,5 @@
 #!/usr/bin/env python3
-"""Prints sheets.html from Chromium, and measures the pages."""
+"""Prints pages from Chromium with its default settings, and measures them."""
 
 import os
 import re
@@ -10,6 +10,7 @@ import zlib
 from pathlib import Path
 
 POINTS_PER_MM = 72 / 25.4
+UPRIGHT, SIDEWAYS = (210, 297), (297, 210)
 
 browser = shutil.which("chromium")
 if not browser:
@@ -28,19 +29,31 @@ def page_drawings(pdf):
         yield zlib.decompress(re.search(rb"\n%s 0 obj.*?stream\n(.*?)endstream" % number, pdf, re.S)[1])
 
 
+def expect_printed(file, size, count=1):
+    pdf = print_to_pdf(file)
+    boxes = re.findall(rb"/MediaBox \[0 0 (\S+) (\S+)\]", pdf)
+    sizes = [tuple(round(float(side) / POINTS_PER_MM) for side in box) for box in boxes]
+    assert sizes == [size] * count, f"{file} prints on {sizes}"
+
+    # A page begins with its white background, in its own units, which have to come out as millimeters.
+    drawings = list(page_drawings(pdf))
+    assert len(drawings) == count
+    for drawing in drawings:
+        before, _ = drawing.split(b"\n0 0 %d %d re\n" % size)
+        outer, inner = map(float, re.findall(rb"(\S+) 0 0 \S+ \S+ \S+ cm", before))
+        assert abs(outer * inner / POINTS_PER_MM - 1) < 0.001, f"{file} isn't at full size"
+
+
+def make(options):
+    subprocess.run([os.environ["PROGRAM"], *options.split()], check=True)
+
+
 for sheets, options in [(2, ""), (40, ""), (3, "--hint --width 16 --height 16")]:
-    subprocess.run([os.environ["PROGRAM"], *f"--set {sheets} --dir set --seed 1 {options}".split()], check=True)
+    make(f"--set {sheets} --dir set --seed 1 {options}")
     os.rename("set/sheets.html", "alone.html")
     shutil.rmtree("set")
-    pdf = print_to_pdf("alone.html")
+    expect_printed("alone.html", UPRIGHT, sheets)
 
-    sizes = re.findall(rb"/MediaBox \[0 0 (\S+) (\S+)\]", pdf)
-    assert [[round(float(side) / POINTS_PER_MM) for side in size] for size in sizes] == [[210, 297]] * sheets
-
-    # A sheet begins with its white background, in its own units, which have to come out as millimeters.
-    drawings = list(page_drawings(pdf))
-    assert len(drawings) == sheets
-    for drawing in drawings:
-        before, _ = drawing.split(b"\n0 0 210 297 re\n")
-        outer, inner = map(float, re.findall(rb"(\S+) 0 0 \S+ \S+ \S+ cm", before))
-        assert abs(outer * inner / POINTS_PER_MM - 1) < 0.001, "a square isn't 1 cm"
+make("--seed 1 --out p.svg --key k.svg")
+expect_printed("p.svg", UPRIGHT)
+expect_printed("k.svg", SIDEWAYS)
