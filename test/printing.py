@@ -57,3 +57,9 @@ for sheets, options in [(2, ""), (40, ""), (3, "--hint --width 16 --height 16")]
 make("--seed 1 --out p.svg --key k.svg")
 expect_printed("p.svg", UPRIGHT)
 expect_printed("k.svg", SIDEWAYS)
+
+# Every picture in a set's folder is printed, whatever kind it is, and then the fullest of each kind.
+make("--set 2 --dir small --seed 2 --bounces 1 --aims 2 --width 8 --height 8 --on-grid")
+make("--set 40 --dir large --seed 3 --bounces 5 --aims 8 --width 16 --height 16 --hint")
+for file in [*sorted(Path("small").glob("*.svg")), *(Path("large", f"{name}.svg") for name in ("sheet-40", "key-40", "answers"))]:
+    expect_printed(file, SIDEWAYS if file.name.startswith("key") else UPRIGHT)
