@@ -42,6 +42,11 @@ absent. That has limits, and after one of these, check that the two pages' foote
 - If a save fails at its very last step, what was replaced is put back as a copy. Should that fail too,
   the message says `can't put a file back as it was`.
 
+To print a single page, whether it's a puzzle, a sheet, a key or a list of answers, open its SVG file in
+Chromium and print it with the default settings. It comes out as one page of A4 at full size, and a key
+comes out sideways. If you've changed those settings, or use another program, choose A4, 100% and no
+margins, and landscape for a key. Then check that a puzzle's squares are 1 cm.
+
 ## A class set
 
 `--set` needs `--dir`, and doesn't go with `--out` or `--key`. It prints which sheets are at each level,
@@ -232,8 +237,9 @@ Only tested:
   test/lost_pages.py loses each page to real size limits, missing folders and closed pipes.
 - **A set's files.** test/sets.py solves every sheet of eight sets, compares its key and its row in the list
   of answers, checks the repeats and the caps from the pictures, and runs each set's and sheet's footer.
-  It also tries failures, their times, and several runs into one folder. test/printing.py prints
-  `sheets.html` from Chromium, if that's installed, and measures the pages. No other browser was tried.
+  It also tries failures, their times, and several runs into one folder.
+- **Printing.** test/printing.py prints `sheets.html` and each kind of single page to PDF from Chromium, if
+  that's installed, and measures the pages. No other browser was tried, and no real printer.
 - **That a set is found, and that a seed keeps its set.** test/every_set.py makes the largest set for each
   range of levels and each number of aims in the usual yard, and for each range on the grid with five
   aims. test/grid_yards.py tries each yard above with one seed. That the listed yards have no layout at

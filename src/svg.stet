@@ -18,10 +18,18 @@ pub data Font { size: F64, color: Str = ink, is_bold: Bool = false, anchor: Anch
 
 fn mm(length: F64) -> Text { length.to_fixed(2) }
 
+// Without the style, a browser would shrink the page to fit its own choice of paper and margins.
 pub fn page(width: Int, height: Int, title: Str, shapes: [Html]) -> Html {
+  style: Html = if width > height {
+    "<style>@page \{ size: A4 landscape; margin: 0 }</style>"
+  } else {
+    "<style>@page \{ size: A4 portrait; margin: 0 }</style>"
+  }
+
   """
     <svg xmlns="http://www.w3.org/2000/svg" width="{width}mm" height="{height}mm" viewBox="0 0 {width} {height}" font-family="Helvetica, Arial, sans-serif" stroke-linecap="round">
     <title>{title}</title>
+    {style}
     <rect width="{width}" height="{height}" fill="white"/>
     {shapes}</svg>
 
