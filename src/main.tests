@@ -447,3 +447,17 @@ test "a hint doesn't single out an aim that's alone on its wall" with scenarios 
     expect_hint(run_command("--hint --seed 9").stdout, "top or right")
   })
 }
+
+test "with one aim on each wall, a hint names two of the walls" with scenarios {
+  with_tool(() => {
+    (options, walls, answer) = each(
+      ("--aims 4 --seed 8", "bottom or left", "C"),
+      ("--aims 4 --seed 40", "top or right", "A"),
+      ("--seed 9", "top or right", "B"),  // This has five aims, and keeps the hint that it had.
+    )
+
+    expect run_command("--hint {options} --out p.svg --key k.svg") == CommandResult {}
+    expect_hint(saved("p.svg"), walls)
+    expect saved("k.svg").contains("key: aim {answer}<")
+  })
+}
