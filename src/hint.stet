@@ -57,9 +57,10 @@ fn pooled(firsts: [Wall]) -> List<Wall> {
 
 fn aims_on(firsts: [Wall], wall: Wall) -> Int { firsts.count(each => each == wall) }
 
-// The winning aim is on one of the named walls, and so is a wrong one.
+// The winning aim is on one of the named walls, and so is a wrong one. Some wall isn't named.
 pub spec fn is_fair(solved: Puzzle, named: [Wall]) -> Bool {
   is_on_one_of(solved.scene.yard, solved.shots[solved.answer].aim, named)
+    and not (named.has(:top) and named.has(:right) and named.has(:bottom) and named.has(:left))
     and any i in 0..solved.shots.size {
       i != solved.answer and is_on_one_of(solved.scene.yard, solved.shots[i].aim, named)
     }

@@ -23,7 +23,7 @@ test "the only wall with one aim is named with the next emptiest, whichever of t
     == ["top left", "top left", "bottom", "bottom", "top left"]
 }
 
-test "however the aims lie, a hint is true, and fits at least two of them" {
+test "however the aims lie, a hint is true, fits at least two of them, and leaves out a wall" {
   for top in 0..=8 {
     for right in 0..=8 - top {
       for bottom in 0..=8 - top - right {
@@ -36,6 +36,7 @@ test "however the aims lie, a hint is true, and fits at least two of them" {
           for answer, words in given {
             expect words.contains(firsts[answer].name)
             expect given.count(other => other == words) >= 2
+            expect Wall.all.any(wall => not words.contains(wall.name))
           }
         }
       }

@@ -270,6 +270,7 @@ class Solution:
         named = re.split(", | or ", re.fullmatch(r"Hint: the first bounce is on the (.*) wall\.", hint.text)[1])
         assert walls[self.answer] in named, "the hint is false"
         assert sum(wall in named for wall in walls.values()) >= 2, "the hint gives the answer away"
+        assert len(named) < 4, "the hint says nothing"
 
         counts = collections.Counter(walls.values())  # This goes clockwise, as the letters do.
         rising = sorted(counts, key=counts.get)
