@@ -2,12 +2,7 @@
 
 ## Open questions about the spec
 
-- **What should a hint say when an aim is alone on its wall?** The aim is the first bounce, so naming that
-  wall would name the answer, against rule 6. That's about three usual sheets in ten, and most with two aims.
-  Taken as: the rule wins, and the hint names more walls, as in "the top or left wall" (see Other rules).
-  If only those sheets differed, a pupil could learn that a wider hint, or a missing one, means the lone
-  letter. So where just one aim is alone, the aims on one other wall get the same wider hint. That's
-  another two usual sheets in ten, which could have the one wall if that risk is acceptable.
+None.
 
 ## Rules that must always hold
 
@@ -30,7 +25,7 @@
     than that. Nor is the answer strictly the farthest aim from its nearest blocker's center on more.
 12. A set is only saved in a new or empty folder, so that old keys never end up beside new sheets.
 13. A search that fails relaxes no rule and writes nothing.
-14. A hint is never false.
+14. A hint is never false, and never names all four walls.
 15. The same options and seed give the same puzzles, letters and sheet numbers, with or without `--hint`.
 16. A run that can't write one of its two files changes neither. README.md gives the limits.
 
@@ -78,6 +73,7 @@
 - A hint names just the wall of the winning shot's first bounce, unless that wall is *pooled*, and then it
   names all of the pooled walls, clockwise from the top. The walls that have one aim each are pooled. If
   there's only one of those, so is the wall with the next fewest aims, not counting empty walls, and the
-  first clockwise from the top if two tie.
+  first clockwise from the top if two tie. But where each of the four walls has one aim, a hint names
+  "the top or right wall" or "the bottom or left wall", whichever has the winning aim.
 - A hint may rule out no aim. With two or three aims it never rules one out.
 - A hint covers nothing, even with the largest yard, and moves nothing else on the sheet.

@@ -92,7 +92,8 @@ A sheet's own footer, with `--hint`, makes a hinted copy of that one puzzle, wit
 
 A hint never gives the answer away. Naming a wall with only one aim would, so such a wall is named along
 with others: `Hint: the first bounce is on the top or left wall.` The same goes for one more wall if just
-one aim is alone, or pupils could learn that a wider hint means that aim. NOTES.md has the exact rule.
+one aim is alone, or pupils could learn that a wider hint means that aim. A hint never names all four
+walls: with one aim on each, it says `top or right` or else `bottom or left`. NOTES.md has the exact rule.
 
 Hints work best with many aims. In seeds 0 to 999 of the usual yard, counted once, 49% named a single wall
 with five aims, and 72% with eight. With two or three aims, a hint rules none out.
@@ -179,6 +180,7 @@ A hint:
 
 - It's true: the winning aim, which is the first bounce, is on a wall that it names.
 - It leaves a choice: at least one wrong aim is on a named wall too.
+- It never names all four walls.
 - The search for a puzzle or a set gets the same options and seed, with or without `--hint`.
 
 Two more things are proved of the rule that chooses a hint's walls:
@@ -187,8 +189,9 @@ Two more things are proved of the rule that chooses a hint's walls:
 - If the answer shares its wall with another aim, the rule names only that wall. The exception is a puzzle
   in which exactly one aim has a wall to itself.
 
-That a sheet's hint follows this rule is only tested: the proofs would allow a hint that named every wall.
-It's also only tested that `--hint` puts the line on the sheet, and how it's worded.
+That a sheet's hint follows this rule is only tested: the proofs would allow a hint that named more walls
+than it needs to, up to three. It's also only tested which pair is named when each wall has one aim, that
+`--hint` puts the line on the sheet, and how it's worded.
 
 A set:
 

@@ -24,12 +24,17 @@ pub fn walls(solved: Puzzle) -> List<Wall> {
 
 // `firsts` has the wall of each shot's first bounce.
 fn walls_for(firsts: [Wall], answer: Size) -> List<Wall> {
-  claim result.has(firsts[answer])
+  claim result.has(firsts[answer]) and result.size < 4
 
   // It's the one wall if that has another aim, unless exactly one aim is alone on its wall.
   claim if firsts.count(wall => wall == firsts[answer]) > 1
       and Wall.all.count(wall => firsts.count(each => each == wall) == 1) != 1 {
     result == [firsts[answer]]
+  }
+
+  // To pool all four walls would say nothing, so they go in pairs.
+  if clockwise.all(wall => aims_on(firsts, wall) == 1) {
+    return if firsts[answer] is :top | :right { [:top, :right] } else { [:bottom, :left] }
   }
 
   pool = pooled(firsts)
@@ -45,6 +50,10 @@ fn pooled(firsts: [Wall]) -> List<Wall> {
 
   claim every wall: Wall {
     if aims_on(firsts, wall) == 1 { result.has(wall) }
+  }
+
+  claim if result.size >= 4 {
+    every wall: Wall { aims_on(firsts, wall) == 1 }
   }
 
   lone = clockwise.filter(wall => aims_on(firsts, wall) == 1)
@@ -82,7 +91,9 @@ pub proof fn has_a_double(firsts: [Wall], answer: Size) {
     other != answer and walls_for(firsts, other) == walls_for(firsts, answer)
   }
 
-  if pooled(firsts) returns pool {
+  if clockwise.all(wall => aims_on(firsts, wall) == 1) {
+    prove firsts.has(:top) and firsts.has(:right) and firsts.has(:bottom) and firsts.has(:left)
+  } else if pooled(firsts) returns pool {
     if pool.has(firsts[answer]) {
       prove any other in 0..firsts.size { other != answer and pool.has(firsts[other]) }
     } else {

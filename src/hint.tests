@@ -16,6 +16,11 @@ test "walls with one aim each are named together" {
   expect hints([:top, :right, :right, :left]) == ["top left", "right", "right", "top left"]
 }
 
+test "four walls with one aim each are named in pairs" {
+  expect hints([:top, :right, :bottom, :left])
+    == ["top right", "top right", "bottom left", "bottom left"]
+}
+
 test "the only wall with one aim is named with the next emptiest, whichever of them wins" {
   expect hints([:top, :top, :top, :right, :left, :left])
     == ["top", "top", "top", "right left", "right left", "right left"]

@@ -276,6 +276,8 @@ class Solution:
         rising = sorted(counts, key=counts.get)
         lone = list(counts.values()).count(1)
         pool = rising[: 2 if lone == 1 else lone]
+        if lone == 4:
+            pool = ["top", "right"] if walls[self.answer] in ("top", "right") else ["bottom", "left"]
         assert named == ([wall for wall in counts if wall in pool] if walls[self.answer] in pool else [walls[self.answer]])
 
     def expect_layout(self, picture):
