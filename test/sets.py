@@ -153,13 +153,19 @@ os.symlink("nowhere", "broken")
 expect_failure("--set 2 --dir broken", 2, "must be empty")
 expect_failure("--set 2 --dir class/answers.svg/below", 3, "the set is incomplete")
 
-# Of several runs into one empty folder, one saves its set, and the others add nothing to it.
+# A set is whole even if its levels can't be printed.
+result = subprocess.run(command("--set 30 --seed 1 --dir unprinted"), stdout=open("/dev/full", "w"), stderr=subprocess.PIPE, text=True)
+assert result.returncode == 0 and "the set is saved, but its levels couldn't be printed" in result.stderr, result
+check_folder("unprinted", "Sheets 1 to 30: 2 bounces\n")
+
+# Of several runs into one empty folder, one saves its set, and the others are refused and add nothing to it.
 os.mkdir("race")
 racers = [
-    subprocess.Popen(command(f"--set {8 + seed} --dir race --seed {seed}"), stdout=subprocess.PIPE, text=True)
+    subprocess.Popen(command(f"--set {8 + seed} --dir race --seed {seed}"), stdout=subprocess.PIPE, stderr=subprocess.PIPE, text=True)
     for seed in range(4)
 ]
-results = [(racer.communicate()[0], racer.returncode) for racer in racers]
-[levels] = [printed for printed, code in results if code == 0]
-assert all(result in [(levels, 0), ("", 2), ("", 3)] for result in results), results
+results = [(*racer.communicate(), racer.returncode) for racer in racers]
+[levels] = [printed for printed, _, code in results if code == 0]
+refusal = run("--set 2 --dir race").stderr
+assert all(result in [(levels, "", 0), ("", refusal, 2)] for result in results), results
 check_folder("race", levels)
