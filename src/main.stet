@@ -164,6 +164,10 @@ fn report_unwritten(why: Unwritten) -> u8 {
 fn make_set(plan: Plan, folder: Path, is_hinted: Bool) -> u8 {
   claim never uses files except [is_new_or_empty, save]
 
+  // A set that's saved isn't reported as a failure. A print that was lost would make it one.
+  claim if save returned _ { result == 0 or result == closed_pipe_code }
+  claim never uses Console
+
   is_free = is_new_or_empty(folder) catch e { return report_incomplete(e) }
   if not is_free {
     return io.report(

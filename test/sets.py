@@ -158,6 +158,17 @@ result = subprocess.run(command("--set 30 --seed 1 --dir unprinted"), stdout=ope
 assert result.returncode == 0 and "the set is saved, but its levels couldn't be printed" in result.stderr, result
 check_folder("unprinted", "Sheets 1 to 30: 2 bounces\n")
 
+# That goes for any way to lose them, except that a closed pipe ends it quietly, as usual.
+reader, closed_pipe = os.pipe()
+os.close(reader)
+for at, (redirection, code, has_message) in enumerate(
+    [(">&-", 0, True), ("1</dev/null", 0, True), (">/dev/full 2>&1", 0, False), ("", 141, False)]
+):
+    shell = ["sh", "-c", f'"$@" {redirection}; exit $?', "sh", *command(f"--set 2 --seed 1 --dir lost-{at}")]
+    result = subprocess.run(shell, stdout=closed_pipe, stderr=subprocess.PIPE, text=True)
+    assert result.returncode == code and ("the set is saved" in result.stderr if has_message else not result.stderr), result
+    check_folder(f"lost-{at}", "Sheets 1 to 2: 2 bounces\n")
+
 # Of several runs into one empty folder, one saves its set, and the others are refused and add nothing to it.
 os.mkdir("race")
 racers = [
