@@ -28,6 +28,7 @@ None.
 14. A hint is never false, and never names all four walls.
 15. The same options and seed give the same puzzles, letters and sheet numbers, with or without `--hint`.
 16. A run that can't write one of its two files changes neither. README.md gives the limits.
+17. A set that was saved in full is never reported as incomplete, by its own run or by one that lost its folder.
 
 ## Other rules
 

@@ -62,8 +62,11 @@ and saves these:
 Before marking a sheet, match the seed in its footer with the seed in its row of `answers.svg`. If they
 differ, the list belongs to another set.
 
-The levels get equally many sheets, and any left over go one each to the easiest. If a save fails, the set
-is incomplete: empty the folder, and run the command again.
+The levels get equally many sheets, and any left over go one each to the easiest. If a save fails, it says
+that the set is incomplete and exits with 3: empty the folder, and run the command again. If only the
+levels can't be printed, it says that the set is saved, and exits with 0, or quietly with 141 for a closed
+pipe. Of two runs that race for one folder, one saves its set. The other changes nothing, and is refused
+with 2, as for any folder that isn't empty.
 
 No two sheets have the same shooter, target and winning aim, however the yard is flipped or turned. The
 *cap* is the sheets divided by the aims, rounded up, plus one, so it's 7 for 30 sheets with five aims. No
@@ -203,6 +206,8 @@ A set:
 - The list of answers is drawn from the same set as the sheets and the keys.
 - Nothing is saved until the whole set has been found, and the folder has been judged new or empty.
   That it's judged rightly is only tested.
+- Once its save has reported success, the exit code is 0 or 141. That the save reports rightly, even in a
+  race, and that 141 is only for a closed pipe, are only tested.
 
 Two gaps apply to all of these rules:
 

@@ -164,17 +164,12 @@ fn report_unwritten(why: Unwritten) -> u8 {
 fn make_set(plan: Plan, folder: Path, is_hinted: Bool) -> u8 {
   claim never uses files except [is_new_or_empty, save]
 
-  // A set that's saved isn't reported as a failure. A print that was lost would make it one.
-  claim if save returned _ { result == 0 or result == closed_pipe_code }
-  claim never uses Console
+  // A set that's saved isn't reported as a failure. Losing a buffered print would make it one.
+  claim if save returned true { result == 0 or result == closed_pipe_code }
+  claim never uses Console except [io.write_stdout]
 
   is_free = is_new_or_empty(folder) catch e { return report_incomplete(e) }
-  if not is_free {
-    return io.report(
-      2,
-      "bank-shot: --dir must be empty or a new folder, since old keys mustn't end up beside new sheets",
-    )
-  }
+  if not is_free { return refuse_folder() }
 
   made = class_set.make(plan) else {
     lower: LogLine = if plan.up_to > plan.easiest.bounces { "--set or --up-to" } else { "--set" }
@@ -185,8 +180,14 @@ fn make_set(plan: Plan, folder: Path, is_hinted: Bool) -> u8 {
     )
   }
 
-  save(folder, bundle.draw(made, is_hinted)) catch e { return report_incomplete(e) }
-  for level in plan.levels() { Console.print(level.summary()) }
+  is_saved = save(folder, bundle.draw(made, is_hinted)) catch e { return report_incomplete(e) }
+  if not is_saved { return refuse_folder() }
+
+  io.write_stdout(plan.levels().map(level => "{level.summary()}\n").join("")) catch e {
+    if e.reason is :closed { return closed_pipe_code }
+    Log.line("bank-shot: the set is saved, but its levels couldn't be printed: {e}")
+  }
+
   0
 }
 
@@ -196,10 +197,24 @@ fn is_new_or_empty(folder: Path) -> Bool {
 }
 
 // Of two runs that both found the folder empty, only one can save the first file, so they don't
-// mix.
-fn save(folder: Path, files: [bundle.File]) {
+// mix. The other saves nothing, and returns false.
+fn save(folder: Path, files: [bundle.File]) -> Bool {
   io.make_folders(folder)
-  for file in files { io.save_new("{folder}/{file.name}", file.contents) }
+  for i, file in files {
+    io.save_new("{folder}/{file.name}", file.contents) catch e {
+      if i == 0 and e.reason is :exists { return false }
+      fail e
+    }
+  }
+
+  true
+}
+
+fn refuse_folder() -> u8 {
+  io.report(
+    2,
+    "bank-shot: --dir must be empty or a new folder, since old keys mustn't end up beside new sheets",
+  )
 }
 
 fn report_incomplete(reason: io.Error) -> u8 {

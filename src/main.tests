@@ -378,7 +378,10 @@ test "a set that can't be saved is reported as incomplete" with scenarios {
 test "of two runs for one folder, the loser is refused as if it had come second" with scenarios {
   set_time_limit(120s)
   with_tool(() => {
-    if each(false, true) { main_host().edit_disk(disk => { disk.folders["class"] = true }) }
+    if each(false, true) {
+      main_host().edit_disk(disk => { disk.folders["class"] = true })
+    }
+
     options = "--dir class --bounces 1 --aims 2 --width 8 --height 8"
     scenarios.check_concurrent("--set 2 --seed 1 {options}", "--set 3 --seed 2 {options}")
   })
