@@ -60,7 +60,9 @@ and saves these:
 | `answers.svg` | the teacher | Each sheet's bounces, letter and seed. Its footer makes the whole set again, in a FOLDER of your choice |
 
 Before marking a sheet, match the seed in its footer with the seed in its row of `answers.svg`. If they
-differ, the list belongs to another set.
+differ, the list belongs to another set. Two sets made with the same `--seed` and different options can
+share sheets' seeds and still have different answers, so give each set its own seed, or else compare the
+rest of the footers too.
 
 The levels get equally many sheets, and any left over go one each to the easiest. If a save fails, it says
 that the set is incomplete and exits with 3: empty the folder, and run the command again. If only the
