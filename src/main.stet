@@ -1,8 +1,6 @@
 part saving
 
 import cli
-import file_changes
-import file_details
 import io
 import ./answers
 import ./bundle
@@ -15,8 +13,6 @@ import ./puzzle { Puzzle }
 import ./sheet
 import ./shot { Scene }
 import ./yard { Side, Spot, Wall, Yard }
-
-const closed_pipe_code: u8 = 141  // A shell gives this for a program that a closed pipe ended.
 
 // Makes a marble-shooting puzzle as an SVG page and its answer key as another, or a set for a
 // class.
@@ -90,7 +86,7 @@ claim before class_set.make(plan, _) {
 }
 
 // Nothing of a set is written until the folder has been found free, and the search has succeeded.
-claim before save(folder, _) {
+claim before save_set(folder, _) {
   is_new_or_empty(folder) returned true and class_set.make(_, _) returned some(_)
 }
 
@@ -109,13 +105,11 @@ spec fn follows_options(recipe: Recipe, options: Options) -> Bool {
     and (options.seed is none or options.seed == recipe.seed)
 }
 
-fn main() -> u8 { make_pages(maker.usual_attempts) }
+fn main() -> u8 { make_puzzle_or_set(maker.usual_attempts) }
 
 // Returns the exit code.
-fn make_pages(max_attempts: Size) -> u8 {
+fn make_puzzle_or_set(max_attempts: Size) -> u8 {
   options = cli.read<Options>("bank-shot") catch e { return cli.report(e) }
-  if refuse_shared_file(options) is some(code) { return code }
-
   recipe = Recipe {
     yard: Yard { width: options.width, height: options.height },
     bounces: options.bounces,
@@ -129,6 +123,16 @@ fn make_pages(max_attempts: Size) -> u8 {
     return make_set(plan, dir.path(), options.hint)
   }
 
+  make_puzzle(recipe, options, max_attempts)
+}
+
+// Returns the exit code.
+fn make_puzzle(recipe: Recipe, options: Options, max_attempts: Size) -> u8 {
+  (out, key_file) = (options.out?.path(), options.key?.path())
+  if key_file is some(file) {
+    refuse_shared_file(out, file) catch e { return report_unwritten(e) }
+  }
+
   made = maker.make(recipe, max_attempts) else return io.report(
     1,
     "bank-shot: seed {recipe.seed} found no fair layout, so try {easier_options(recipe)}",
@@ -136,36 +140,22 @@ fn make_pages(max_attempts: Size) -> u8 {
 
   hint_walls = if options.hint { hint.walls(made) } else { none }
   page = sheet.draw(recipe, made.scene, made.shots.map(each => each.aim), hint_walls).xml()
-  key_file = options.key else {
-    io.save_or_print(options.out?.path(), add => add(page)) catch e {
-      return report_unwritten(:puzzle(e))
-    }
-
-    return 0
-  }
-
-  write_both(options.out, page, key_file, key.draw(recipe, made, options.hint)) catch e {
+  match key_file {
+    none => write_puzzle(out, page)
+    some(file) => write_both(out, page, file, key.draw(recipe, made, options.hint))
+  } catch e {
     return report_unwritten(e)
   }
 
   0
 }
 
-fn report_unwritten(why: Unwritten) -> u8 {
-  match why {
-    :puzzle(reason) => io.report(3, "bank-shot: can't write the puzzle: {reason}")
-    :key(reason) => io.report(3, "bank-shot: can't write the key: {reason}")
-    :shared_file => io.report(2, "bank-shot: the puzzle and its key can't go to the same file")
-    :closed_pipe => closed_pipe_code
-  }
-}
-
 // Returns the exit code.
 fn make_set(plan: Plan, folder: Path, is_hinted: Bool) -> u8 {
-  claim never uses files except [is_new_or_empty, save]
+  claim never uses files except [is_new_or_empty, save_set]
 
   // A set that's saved isn't reported as a failure. Losing a buffered print would make it one.
-  claim if save returned true { result == 0 or result == closed_pipe_code }
+  claim if save_set returned true { result == 0 or result == closed_pipe_code }
   claim never uses Console except [io.write_stdout]
 
   is_free = is_new_or_empty(folder) catch e { return report_incomplete(e) }
@@ -180,7 +170,7 @@ fn make_set(plan: Plan, folder: Path, is_hinted: Bool) -> u8 {
     )
   }
 
-  is_saved = save(folder, bundle.draw(made, is_hinted)) catch e { return report_incomplete(e) }
+  is_saved = save_set(folder, bundle.draw(made, is_hinted)) catch e { return report_incomplete(e) }
   if not is_saved { return refuse_folder() }
 
   io.write_stdout(plan.levels().map(level => "{level.summary()}\n").join("")) catch e {
@@ -191,55 +181,7 @@ fn make_set(plan: Plan, folder: Path, is_hinted: Bool) -> u8 {
   0
 }
 
-fn is_new_or_empty(folder: Path) -> Bool {
-  found = io.stat(folder) else return not io.exists(folder)  // It may be a broken link.
-  found.kind == :folder and io.list_names(folder).is_empty()
-}
-
-// Of two runs that both found the folder empty, only one can save the first file, so they don't
-// mix. The other saves nothing, and returns false.
-fn save(folder: Path, files: [bundle.File]) -> Bool {
-  io.make_folders(folder)
-  for i, file in files {
-    io.save_new("{folder}/{file.name}", file.contents) catch e {
-      if i == 0 and e.reason is :exists { return false }
-      fail e
-    }
-  }
-
-  true
-}
-
-fn refuse_folder() -> u8 {
-  io.report(
-    2,
-    "bank-shot: --dir must be empty or a new folder, since old keys mustn't end up beside new sheets",
-  )
-}
-
-fn report_incomplete(reason: io.Error) -> u8 {
-  io.report(3, "bank-shot: the set is incomplete: {reason}")
-}
-
 fn easier_options(recipe: Recipe) -> LogLine {
   usual: LogLine = "fewer --bounces or --aims, or another --width or --height"
   if recipe.on_grid { "{usual}, or leave out --on-grid" } else { usual }
-}
-
-// Returns none if each page has a place of its own, or else says why not and returns the exit code.
-fn refuse_shared_file(options: Options) -> u8? {
-  key_file = try options.key
-  is_shared = share_a_file(options.out, key_file) catch e {
-    return io.report(3, "bank-shot: can't write the pages: {e}")
-  }
-
-  if not is_shared { return none }
-  report_unwritten(:shared_file)
-}
-
-fn share_a_file(out: cli.File?, key_file: cli.File) -> Bool {
-  if out is some(file) { return io.is_same_file(file.path(), key_file.path()) }
-
-  // The key may follow a printed puzzle down a pipe or a terminal, since that loses neither.
-  io.is_same_file("/dev/stdout", key_file.path()) and io.stat(key_file.path())?.kind == :file
 }

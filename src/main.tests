@@ -230,7 +230,7 @@ test "a yard with no layout on the grid is reported, with the options to ease" w
 }
 
 // Off the grid, no options are known that use up the usual attempts, so this allows only one.
-fn impatient_main() -> u8 { make_pages(max_attempts: 1) }
+fn impatient_main() -> u8 { make_puzzle_or_set(max_attempts: 1) }
 
 test "a search that gives up names its seed, and leaves the files as they were" with scenarios {
   files: [(Str, [u8])] = [("p.svg", "last week's puzzle"), ("k.svg", "last week's key")]

@@ -1,30 +1,67 @@
-// Writes a puzzle and its key, so that a run which can't write both changes neither's file.
+// Writes a single puzzle's pages or a set's files, and says why if it can't.
+//
+// This is a part of main, and not a module, since package.stet lets only main use ports.
 
 part of main
 
-type Unwritten = puzzle(io.Error) | key(io.Error) | shared_file | closed_pipe
+import file_changes
+import file_details
+
+const closed_pipe_code: u8 = 141  // A shell gives this for a program that a closed pipe ended.
+
+// Why a single puzzle's pages weren't written.
+type Unwritten = puzzle(io.Error) | key(io.Error) | pages(io.Error) | shared_file | closed_pipe
 
 // What was at a path before this run. An open file can still be read once it has been replaced.
 type Earlier { stat: io.Stat?, opened: io.File? }
 
+fn report_unwritten(why: Unwritten) -> u8 {
+  match why {
+    :puzzle(reason) => io.report(3, "bank-shot: can't write the puzzle: {reason}")
+    :key(reason) => io.report(3, "bank-shot: can't write the key: {reason}")
+    :pages(reason) => io.report(3, "bank-shot: can't write the pages: {reason}")
+    :shared_file => io.report(2, "bank-shot: the puzzle and its key can't go to the same file")
+    :closed_pipe => closed_pipe_code
+  }
+}
+
+fn refuse_shared_file(out: Path?, key_file: Path) {
+  is_shared = share_a_file(out, key_file) catch e { fail Unwritten.pages(e) }
+  if is_shared { fail Unwritten.shared_file }
+}
+
+fn share_a_file(out: Path?, key_file: Path) -> Bool {
+  if out is some(file) { return io.is_same_file(file, key_file) }
+
+  // The key may follow a printed puzzle down a pipe or a terminal, since that loses neither.
+  io.is_same_file("/dev/stdout", key_file) and io.stat(key_file)?.kind == :file
+}
+
+// Prints the puzzle if there's no file for it.
+fn write_puzzle(out: Path?, page: Str) {
+  io.save_or_print(out, add => add(page)) catch e { fail Unwritten.puzzle(e) }
+}
+
+// A run that can't write both pages changes neither's file.
+//
 // The key is written while the puzzle is still a draft, so nothing is replaced until there has been
 // room for both. A rename or a sync can still fail after that, and then the files are put back.
-fn write_both(out: cli.File?, page: Str, key_file: cli.File, key_page: Str) {
-  old_puzzle = remember(out?.path()) catch e { fail Unwritten.puzzle(e) }
-  old_key = remember(key_file.path()) catch e { fail Unwritten.key(e) }
+fn write_both(out: Path?, page: Str, key_file: Path, key_page: Str) {
+  old_puzzle = remember(out) catch e { fail Unwritten.puzzle(e) }
+  old_key = remember(key_file) catch e { fail Unwritten.key(e) }
 
-  write_around(out?.path(), page, () => {
-    write_key(key_file.path(), key_page) catch io.Error(e) { fail Unwritten.key(e) }
+  write_around(out, page, () => {
+    write_key(key_file, key_page) catch io.Error(e) { fail Unwritten.key(e) }
 
     // If the key's file is new, it couldn't be recognized under another name until now.
     is_shared = share_a_file(out, key_file) catch e { fail Unwritten.key(e) }
     if is_shared { fail Unwritten.shared_file }
   }) catch e {
     if out is some(file) {
-      put_back(file.path(), page, old_puzzle) catch why { log_not_put_back(why) }
+      put_back(file, page, old_puzzle) catch why { log_not_put_back(why) }
     }
 
-    put_back(key_file.path(), key_page, old_key) catch why { log_not_put_back(why) }
+    put_back(key_file, key_page, old_key) catch why { log_not_put_back(why) }
     match e {
       io.Error(reason) => fail Unwritten.puzzle(reason)
       Unwritten(reason) => fail reason
@@ -89,4 +126,34 @@ fn put_back(path: Path, page: Str, earlier: Earlier) {
 
 fn log_not_put_back(reason: io.Error) {
   Log.line("bank-shot: can't put a file back as it was: {reason}")
+}
+
+fn is_new_or_empty(folder: Path) -> Bool {
+  found = io.stat(folder) else return not io.exists(folder)  // It may be a broken link.
+  found.kind == :folder and io.list_names(folder).is_empty()
+}
+
+// Of two runs that both found the folder empty, only one can save the first file, so they don't
+// mix. The other saves nothing, and returns false.
+fn save_set(folder: Path, files: [bundle.File]) -> Bool {
+  io.make_folders(folder)
+  for i, file in files {
+    io.save_new("{folder}/{file.name}", file.contents) catch e {
+      if i == 0 and e.reason is :exists { return false }
+      fail e
+    }
+  }
+
+  true
+}
+
+fn refuse_folder() -> u8 {
+  io.report(
+    2,
+    "bank-shot: --dir must be empty or a new folder, since old keys mustn't end up beside new sheets",
+  )
+}
+
+fn report_incomplete(reason: io.Error) -> u8 {
+  io.report(3, "bank-shot: the set is incomplete: {reason}")
 }
