@@ -50,48 +50,66 @@ fn write_both(out: Path?, page: Str, key_file: Path, key_page: Str) {
   old_puzzle = remember(out) catch e { fail Unwritten.puzzle(e) }
   old_key = remember(key_file) catch e { fail Unwritten.key(e) }
 
-  write_around(out, page, () => {
-    write_key(key_file, key_page) catch io.Error(e) { fail Unwritten.key(e) }
+  {
+    if out is some(file) and write_both_by_draft(file, page, key_file, key_page) { return }
 
-    // If the key's file is new, it couldn't be recognized under another name until now.
-    is_shared = share_a_file(out, key_file) catch e { fail Unwritten.key(e) }
-    if is_shared { fail Unwritten.shared_file }
-  }) catch e {
+    // A pipe or a device can't have a draft, so the puzzle goes straight to it.
+    write_puzzle(out, page)
+    write_key(out, key_file, key_page)
+  } catch e {
     if out is some(file) {
       put_back(file, page, old_puzzle) catch why { log_not_put_back(why) }
     }
 
     put_back(key_file, key_page, old_key) catch why { log_not_put_back(why) }
-    match e {
-      io.Error(reason) => fail Unwritten.puzzle(reason)
-      Unwritten(reason) => fail reason
-    }
+    fail e
   }
 }
 
-// Writes a page in full, and calls `meanwhile` before it replaces its file.
-fn write_around<E>(file: Path?, page: Str, meanwhile: fn() fails E | io.Error) {
-  if file is some(path) {
-    // A link is resolved first, or std would log a refusal of one that leads to standard output.
-    var has_draft = false
-    file_changes.save_by_writer(file_details.resolve_link(path), draft => {
-      has_draft = true
-      draft.add(page)
-      draft.sync()
-      meanwhile()
-    }) catch io.Error(e) {
-      if has_draft or e.reason is not :not_file | :invalid | :denied { fail e }
-    }
+// Writes the puzzle to a hidden draft, writes the key, and then renames the draft over `out`.
+// Returns false, having written nothing, if `out` can't have a draft.
+fn write_both_by_draft(out: Path, page: Str, key_file: Path, key_page: Str) -> Bool {
+  // std can refuse the rename for the same reasons as it refuses a draft. Starting again then would
+  // write the key twice, so the two have to be told apart.
+  var is_key_written = false
 
-    if has_draft { return }
+  // A link is resolved first, or std would log a refusal of one that leads to standard output.
+  file_changes.save_by_writer(file_details.resolve_link(out), draft => {
+    draft.add(page) catch e { fail Unwritten.puzzle(e) }
+    draft.sync() catch e { fail Unwritten.puzzle(e) }
+    write_key(out, key_file, key_page)
+    is_key_written = true
+  }) catch io.Error(e) {
+    if is_key_written or not may_be_a_stream(e) { fail Unwritten.puzzle(e) }
+    return false
   }
 
-  // A pipe or a device can't have a draft. If a file was refused one, it's refused again here.
-  io.save_or_print(file, add => add(page))
-  meanwhile()
+  true
 }
 
-fn write_key(path: Path, page: Str) {
+// Whether std may have refused a draft only because the path isn't an ordinary file. Any other
+// error, such as a full disk, means that the puzzle can't be saved.
+fn may_be_a_stream(refusal: io.Error) -> Bool {
+  match refusal.reason {
+    :not_file => true  // It's a named pipe.
+    :invalid => true   // It's in /dev, as /dev/stdout and /dev/null are.
+
+    // It's a link to standard output or standard error. Or else it's a file that may not be
+    // replaced, which `write_puzzle` is then refused too.
+    :denied => true
+    else => false
+  }
+}
+
+fn write_key(out: Path?, key_file: Path, key_page: Str) {
+  save_or_print_key(key_file, key_page) catch io.Error(e) { fail Unwritten.key(e) }
+
+  // If the key's file is new, it couldn't be recognized under another name until now.
+  is_shared = share_a_file(out, key_file) catch e { fail Unwritten.key(e) }
+  if is_shared { fail Unwritten.shared_file }
+}
+
+fn save_or_print_key(path: Path, page: Str) {
   is_pipe = io.stat(path)?.kind is some(:pipe | :socket)
   if not (is_pipe and io.is_same_file("/dev/stdout", path)) {
     return io.save_or_print(path, add => add(page))
