@@ -11,14 +11,14 @@ const row_height = 6.0  // The largest set's rows end just above the footer.
 const plain = Font { size: 4.0 }
 const bold = Font { size: 4.0, is_bold: true }
 
-pub fn draw(made: ClassSet, is_hinted: Bool) -> Text {
+pub fn draw(made: ClassSet, is_hinted: Bool) -> Html {
   var rows = List<Html>()
   for i, solved in made.puzzles {
     left = Place { x: 15.0, y: 46.0 + row_height * F64(i) }
     rows.push(row(left, i + 1, solved, made.recipes[i].seed))
   }
 
-  svg.page(210, 297, "Bank Shot Answers", [
+  svg.page(:portrait, "Bank Shot Answers", [
     svg.text(Place { x: 15.0, y: 22.0 }, "Bank Shot answers", Font { size: 10.0, is_bold: true }),
     svg.text(
       Place { x: 15.0, y: 31.0 },
@@ -37,7 +37,7 @@ pub fn draw(made: ClassSet, is_hinted: Bool) -> Text {
       is_hinted,
       set_options(made.plan),
     ),
-  ]).xml()
+  ])
 }
 
 fn row(left: Place, number: Int, solved: Puzzle, seed: u64) -> Html {

@@ -19,11 +19,11 @@ pub fn draw(made: ClassSet, is_hinted: Bool) -> List<File> {
     page = sheet.draw(recipe, solved.scene, solved.shots.map(each => each.aim), hint_walls, number)
     key_page = key.draw(recipe, solved, is_hinted, number)
     files.push(File { name: "sheet-{number.zero_pad(2)}.svg", contents: page.xml() })
-    files.push(File { name: "key-{number.zero_pad(2)}.svg", contents: key_page })
+    files.push(File { name: "key-{number.zero_pad(2)}.svg", contents: key_page.xml() })
     pages.push(page)
   }
 
   files.push(File { name: "sheets.html", contents: booklet.draw(pages) })
-  files.push(File { name: "answers.svg", contents: answers.draw(made, is_hinted) })
+  files.push(File { name: "answers.svg", contents: answers.draw(made, is_hinted).xml() })
   files
 }

@@ -22,11 +22,11 @@ data Frame { top_left: Place, width: F64, height: F64 }
 // Something on the page that a label shouldn't cover.
 data Disc { center: Place, radius: F64 }
 
-pub fn draw(recipe: Recipe, solved: Puzzle, is_hinted: Bool, number: Int? = none) -> Text {
+pub fn draw(recipe: Recipe, solved: Puzzle, is_hinted: Bool, number: Int? = none) -> Html {
   scene = solved.scene
   answer = solved.shots[solved.answer]
   letter = scenery.letter(solved.answer)
-  svg.page(297, 210, "Bank Shot Key", [
+  svg.page(:landscape, "Bank Shot Key", [
     svg.text(Place { x: 12.0, y: 18.0 }, "Bank Shot key: aim {letter}", Font {
       size: 7.5,
       is_bold: true,
@@ -59,7 +59,7 @@ pub fn draw(recipe: Recipe, solved: Puzzle, is_hinted: Bool, number: Int? = none
     svg.text(Place { x: 12.0, y: 142.0 }, "Why the other aims fail", caption),
     wrong_aims(Frame { top_left: Place { x: 12.0, y: 146.0 }, width: 110.0, height: 52.0 }, solved),
     scenery.footer(Place { x: 12.0, y: 202.0 }, recipe, is_hinted),
-  ]).xml()
+  ])
 }
 
 // Returns the largest view that shows this many squares, in the middle of the frame.

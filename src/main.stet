@@ -142,7 +142,7 @@ fn make_puzzle(recipe: Recipe, options: Options, max_attempts: Size) -> u8 {
   page = sheet.draw(recipe, made.scene, made.shots.map(each => each.aim), hint_walls).xml()
   match key_file {
     none => write_puzzle(out, page)
-    some(file) => write_both(out, page, file, key.draw(recipe, made, options.hint))
+    some(file) => write_both(out, page, file, key.draw(recipe, made, options.hint).xml())
   } catch e {
     return report_unwritten(e)
   }

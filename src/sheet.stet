@@ -21,7 +21,7 @@ pub fn draw(
   hint_walls: List<Wall>?,
   number: Int? = none,
 ) -> Html {
-  svg.page(210, 297, "Bank Shot Puzzle", [
+  svg.page(:portrait, "Bank Shot Puzzle", [
     heading(scene.bounces),
     hint_line(Place { x: 15.0, y: 53.5 }, hint_walls),
     scenery.sheet_number(Place { x: 80.0, y: 22.0 }, number),

@@ -16,14 +16,20 @@ pub type Anchor = start | middle | end
 
 pub data Font { size: F64, color: Str = ink, is_bold: Bool = false, anchor: Anchor = :start }
 
+// Every page is A4, one way up or the other.
+pub table Paper | width: Int | height: Int {
+  portrait      | 210        | 297
+  landscape     | 297        | 210
+}
+
 fn mm(length: F64) -> Text { length.to_fixed(2) }
 
 // Without the style, a browser would shrink the page to fit its own choice of paper and margins.
-pub fn page(width: Int, height: Int, title: Str, shapes: [Html]) -> Html {
-  style: Html = if width > height {
-    "<style>@page \{ size: A4 landscape; margin: 0 }</style>"
-  } else {
-    "<style>@page \{ size: A4 portrait; margin: 0 }</style>"
+pub fn page(paper: Paper, title: Str, shapes: [Html]) -> Html {
+  (width, height) = (paper.width, paper.height)
+  style: Html = match paper {
+    :portrait => "<style>@page \{ size: A4 portrait; margin: 0 }</style>"
+    :landscape => "<style>@page \{ size: A4 landscape; margin: 0 }</style>"
   }
 
   """
