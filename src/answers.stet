@@ -2,7 +2,7 @@
 
 import markup
 import ./class_set { ClassSet }
-import ./plan { Plan }
+import ./page_labels
 import ./puzzle { Puzzle }
 import ./scenery
 import ./svg { Font, Place }
@@ -31,12 +31,7 @@ pub fn draw(made: ClassSet, is_hinted: Bool) -> Html {
       plain,
     ),
     Html.join(rows),
-    scenery.footer(
-      Place { x: 15.0, y: 288.0 },
-      made.plan.easiest,
-      is_hinted,
-      set_options(made.plan),
-    ),
+    page_labels.set_footer(Place { x: 15.0, y: 288.0 }, made.plan, is_hinted),
   ])
 }
 
@@ -49,10 +44,4 @@ fn row(left: Place, number: Int, solved: Puzzle, seed: u64) -> Html {
     svg.text(left.moved(68.0, 0.0), scenery.letter(solved.answer), bold),
     svg.text(left.moved(82.0, 0.0), "seed {seed}", plain),
   ])
-}
-
-// The real folder isn't named, since it's no longer empty.
-fn set_options(plan: Plan) -> Text {
-  up_to = if plan.up_to > plan.easiest.bounces { " --up-to {plan.up_to}" } else { "" }
-  " --set {plan.sheets}{up_to} --dir FOLDER"
 }

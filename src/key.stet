@@ -4,6 +4,7 @@ import markup
 import ./course { Leg, Point }
 import ./fraction { Fraction }
 import ./maker { Recipe }
+import ./page_labels
 import ./puzzle { Puzzle }
 import ./scenery { View }
 import ./shot { Scene, Shot }
@@ -31,7 +32,7 @@ pub fn draw(recipe: Recipe, solved: Puzzle, is_hinted: Bool, number: Int? = none
       size: 7.5,
       is_bold: true,
     }),
-    scenery.sheet_number(Place { x: 92.0, y: 18.0 }, number),
+    page_labels.sheet_number(Place { x: 92.0, y: 18.0 }, number),
     svg.text(Place { x: 12.0, y: 28.0 }, "The bouncing path", caption),
     bouncing(
       Frame { top_left: Place { x: 19.0, y: 38.0 }, width: 92.0, height: 64.0 },
@@ -58,7 +59,7 @@ pub fn draw(recipe: Recipe, solved: Puzzle, is_hinted: Bool, number: Int? = none
     ),
     svg.text(Place { x: 12.0, y: 142.0 }, "Why the other aims fail", caption),
     wrong_aims(Frame { top_left: Place { x: 12.0, y: 146.0 }, width: 110.0, height: 52.0 }, solved),
-    scenery.footer(Place { x: 12.0, y: 202.0 }, recipe, is_hinted),
+    page_labels.puzzle_footer(Place { x: 12.0, y: 202.0 }, recipe, is_hinted),
   ])
 }
 

@@ -1,9 +1,8 @@
 // Draws the yard and what's in it, at any place and size. It draws nothing of a shot's path.
 
 import markup
-import ./maker { Recipe }
 import ./shot { Scene }
-import ./svg { Font, Pen, Place }
+import ./svg { Pen, Place }
 import ./yard { Spot, Wall, Yard }
 
 // Where the yard's bottom left corner is on the page, and how wide a square is.
@@ -113,22 +112,4 @@ pub table outward(wall: Wall) -> (F64, F64) {
   :right  => (1.0, 0.0)
   :bottom => (0.0, 1.0)
   :top    => (0.0, -1.0)
-}
-
-// A single puzzle has no number, and then this draws nothing.
-pub fn sheet_number(baseline: Place, number: Int?) -> Html {
-  shown = number else return ""
-  svg.text(baseline, "Sheet {shown}", Font { size: 7.5, is_bold: true })
-}
-
-// Says how to make the same puzzle or set again, which also pairs a sheet with its key.
-pub fn footer(baseline: Place, recipe: Recipe, is_hinted: Bool, set_options: Str = "") -> Html {
-  options = "--seed {recipe.seed} --bounces {recipe.bounces} --aims {recipe.aims}"
-  size = "--width {recipe.yard.width} --height {recipe.yard.height}"
-  on_grid = if recipe.on_grid { " --on-grid" } else { "" }
-  hint = if is_hinted { " --hint" } else { "" }
-  svg.text(baseline, "bank-shot {options} {size}{on_grid}{hint}{set_options}", Font {
-    size: 2.6,
-    color: svg.soft_ink,
-  })
 }

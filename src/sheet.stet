@@ -2,6 +2,7 @@
 
 import markup
 import ./maker { Recipe }
+import ./page_labels
 import ./scenery { View }
 import ./shot { Scene }
 import ./svg { Font, Pen, Place }
@@ -24,12 +25,16 @@ pub fn draw(
   svg.page(:portrait, "Bank Shot Puzzle", [
     heading(scene.bounces),
     hint_line(Place { x: 15.0, y: 53.5 }, hint_walls),
-    scenery.sheet_number(Place { x: 80.0, y: 22.0 }, number),
+    page_labels.sheet_number(Place { x: 80.0, y: 22.0 }, number),
     yard_on_paper(scene, aims),
     legend(Place { x: 15.0, y: 246.0 }),
     bounce_diagram(Place { x: 172.0, y: 273.0 }),
     answer_line(Place { x: 15.0, y: 278.0 }, aims.size),
-    scenery.footer(Place { x: 15.0, y: 288.0 }, recipe, is_hinted: hint_walls is not none),
+    page_labels.puzzle_footer(
+      Place { x: 15.0, y: 288.0 },
+      recipe,
+      is_hinted: hint_walls is not none,
+    ),
   ])
 }
 
