@@ -10,7 +10,9 @@ limits src/main.stet
   only src/puzzle, src/maker may use src/shot.follow
   only src/maker may use src/puzzle.stet
   only src/main, src/class_set may use src/maker.stet
-  only src/main, src/bundle may use src/key.stet, src/answers.stet, src/hint.stet
+  only src/pages may use src/key.stet, src/hint.stet
+  only src/bundle may use src/answers.stet
+  only src/main, src/bundle may use src/pages.stet
   only src/main may use src/class_set.stet, src/bundle.stet
 
   // Only main can draw a fresh seed, or read the clock or a setting.

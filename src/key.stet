@@ -23,7 +23,7 @@ data Frame { top_left: Place, width: F64, height: F64 }
 // Something on the page that a label shouldn't cover.
 data Disc { center: Place, radius: F64 }
 
-pub fn draw(recipe: Recipe, solved: Puzzle, is_hinted: Bool, number: Int? = none) -> Html {
+pub fn draw(recipe: Recipe, solved: Puzzle, is_hinted: Bool, number: Int?) -> Html {
   scene = solved.scene
   answer = solved.shots[solved.answer]
   letter = scenery.letter(solved.answer)

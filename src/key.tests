@@ -11,7 +11,7 @@ fn worked_example() -> Text {
   }
 
   solved = puzzle.check(scene, [Spot { x: 6, y: 8 }, Spot { x: 6, y: 0 }]) catch e { panic("{e}") }
-  draw(Recipe { yard, bounces: 1, aims: 2, seed: 0 }, solved, is_hinted: false).xml()
+  draw(Recipe { yard, bounces: 1, aims: 2, seed: 0 }, solved, is_hinted: false, number: none).xml()
 }
 
 test "the key names the answer, and says where it bounces" {
@@ -34,7 +34,8 @@ test "a bounce between grid lines is given exactly" {
 test "there's a copy of the yard for each leg, and a picture for each wrong aim" (drawn: Recipe) {
   set_time_limit(120s)
   recipe = Recipe { ..drawn, on_grid: false }  // Some recipes have no layout on the grid.
-  page = draw(recipe, maker.make(recipe) else panic("no puzzle"), is_hinted: false).xml()
+  page =
+    draw(recipe, maker.make(recipe) else panic("no puzzle"), is_hinted: false, number: none).xml()
   expect page.count("class='copy'") == recipe.bounces + 1
   expect page.count("class='wrong'") == recipe.aims - 1
 }

@@ -8,6 +8,7 @@ import ./class_set
 import ./hint
 import ./key
 import ./maker { AimCount, Bounces, Recipe }
+import ./pages { Pages }
 import ./plan { Plan, SheetCount }
 import ./puzzle { Puzzle }
 import ./sheet
@@ -138,11 +139,10 @@ fn make_puzzle(recipe: Recipe, options: Options, max_attempts: Size) -> u8 {
     "bank-shot: seed {recipe.seed} found no fair layout, so try {easier_options(recipe)}",
   )
 
-  hint_walls = if options.hint { hint.walls(made) } else { none }
-  page = sheet.draw(recipe, made.scene, made.shots.map(each => each.aim), hint_walls).xml()
+  pages = Pages { recipe, solved: made, is_hinted: options.hint }
   match key_file {
-    none => write_puzzle(out, page)
-    some(file) => write_both(out, page, file, key.draw(recipe, made, options.hint).xml())
+    none => write_puzzle(out, pages.draw_sheet().xml())
+    some(file) => write_both(out, pages.draw_sheet().xml(), file, pages.draw_key().xml())
   } catch e {
     return report_unwritten(e)
   }

@@ -20,7 +20,7 @@ pub fn draw(
   scene: Scene,
   aims: [Spot],
   hint_walls: List<Wall>?,
-  number: Int? = none,
+  number: Int?,
 ) -> Html {
   svg.page(:portrait, "Bank Shot Puzzle", [
     heading(scene.bounces),
