@@ -24,6 +24,9 @@ pub fn walls(solved: Puzzle) -> List<Wall> {
 
 // `firsts` has the wall of each shot's first bounce.
 fn walls_for(firsts: [Wall], answer: Size) -> List<Wall> {
+  require firsts.size >= 2, answer < firsts.size
+
+  claim never panics
   claim result.has(firsts[answer]) and result.size < 4
 
   // It's the one wall if that has another aim, unless exactly one aim is alone on its wall.
@@ -32,36 +35,58 @@ fn walls_for(firsts: [Wall], answer: Size) -> List<Wall> {
     result == [firsts[answer]]
   }
 
-  // To pool all four walls would say nothing, so they go in pairs.
-  if clockwise.all(wall => aims_on(firsts, wall) == 1) {
-    return if firsts[answer] is :top | :right { [:top, :right] } else { [:bottom, :left] }
-  }
-
-  pool = pooled(firsts)
-  if pool.has(firsts[answer]) { pool } else { [firsts[answer]] }
+  pools(firsts).first_where(pool => pool.has(firsts[answer])) else [firsts[answer]]
 }
 
-// Returns the walls that are only ever named together. This isn't told the answer, so that the form
-// of a hint can't give it away either.
-fn pooled(firsts: [Wall]) -> List<Wall> {
-  claim every wall in result {
-    firsts.has(wall) and any other in result { other != wall }
+// A pool is a group of walls that are only ever named together. Each lone wall, which is one with a
+// single aim, is in a pool. This isn't told the answer, so that the form of a hint can't give it
+// away either.
+fn pools(firsts: [Wall]) -> List<List<Wall>> {
+  require firsts.size >= 2
+
+  claim never panics
+  claim every pool in result {
+    pool.size < 4 and every wall in pool {
+      firsts.has(wall) and any other in pool { other != wall }
+    }
   }
 
   claim every wall: Wall {
-    if aims_on(firsts, wall) == 1 { result.has(wall) }
+    if aims_on(firsts, wall) == 1 {
+      any pool in result { pool.has(wall) }
+    }
   }
 
-  claim if result.size >= 4 {
-    every wall: Wall { aims_on(firsts, wall) == 1 }
+  // No wall is in two pools.
+  claim every i in 0..result.size {
+    every j in 0..i {
+      every wall in result[i] { not result[j].has(wall) }
+    }
   }
 
   lone = clockwise.filter(wall => aims_on(firsts, wall) == 1)
-  if lone.size != 1 { return lone }
+  match lone.size {
+    0 => []
+    1 => [with_partner(firsts, lone[0])]
+    2 | 3 => [lone]
+    else => [[:top, :right], [:bottom, :left]]  // To name all four walls would say nothing.
+  }
+}
+
+// The only lone wall has no other to be named with, so it takes a partner. The partner's aims get
+// the same hint when they win, or pupils could learn that a wider hint means the lone aim. It's the
+// wall with the next fewest aims, so that the hint rules out as many as it can.
+fn with_partner(firsts: [Wall], lone: Wall) -> List<Wall> {
+  require clockwise.any(wall => aims_on(firsts, wall) > 1)
+
+  claim never panics
+  claim result.has(lone) and result.size <= 2
+  claim every wall in result { wall == lone or aims_on(firsts, wall) > 1 }
+  claim any partner in result { aims_on(firsts, partner) > 1 }
 
   shared_walls = clockwise.filter(wall => aims_on(firsts, wall) > 1)
   partner = shared_walls.min_by(wall => aims_on(firsts, wall)) else panic("a puzzle has two aims")
-  clockwise.filter(wall => wall == lone[0] or wall == partner)
+  clockwise.filter(wall => wall == lone or wall == partner)
 }
 
 fn aims_on(firsts: [Wall], wall: Wall) -> Int { firsts.count(each => each == wall) }
@@ -91,12 +116,16 @@ pub proof fn has_a_double(firsts: [Wall], answer: Size) {
     other != answer and walls_for(firsts, other) == walls_for(firsts, answer)
   }
 
-  if clockwise.all(wall => aims_on(firsts, wall) == 1) {
-    prove firsts.has(:top) and firsts.has(:right) and firsts.has(:bottom) and firsts.has(:left)
-  } else if pooled(firsts) returns pool {
-    if pool.has(firsts[answer]) {
+  if pools(firsts) returns groups {
+    if groups.find_where(pool => pool.has(firsts[answer])) is some(at) {
+      pool = groups[at]
+      prove any wall in pool { wall != firsts[answer] and firsts.has(wall) }
       prove any other in 0..firsts.size { other != answer and pool.has(firsts[other]) }
+      prove every other in 0..firsts.size {
+        if pool.has(firsts[other]) { walls_for(firsts, other) == pool }
+      }
     } else {
+      prove aims_on(firsts, firsts[answer]) != 1
       prove any other in 0..firsts.size { other != answer and firsts[other] == firsts[answer] }
     }
   }
