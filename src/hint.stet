@@ -120,7 +120,6 @@ pub proof fn has_a_double(firsts: [Wall], answer: Size) {
     if groups.find_where(pool => pool.has(firsts[answer])) is some(at) {
       pool = groups[at]
       prove any wall in pool { wall != firsts[answer] and firsts.has(wall) }
-      prove any other in 0..firsts.size { other != answer and pool.has(firsts[other]) }
       prove every other in 0..firsts.size {
         if pool.has(firsts[other]) { walls_for(firsts, other) == pool }
       }
