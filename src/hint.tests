@@ -1,4 +1,5 @@
-import ./maker { Recipe }
+import ./maker
+import ./samples { usual_recipe }
 
 // Returns the hint that each aim would get if it were the answer.
 fn hints(firsts: [Wall]) -> List<Text> {
@@ -6,8 +7,7 @@ fn hints(firsts: [Wall]) -> List<Text> {
 }
 
 test "a hint names the wall of the winning aim" {
-  recipe = Recipe { yard: Yard { width: 12, height: 10 }, bounces: 2, aims: 5, seed: 3 }
-  expect walls(maker.make(recipe) else panic("no puzzle")) == [:left]
+  expect walls(maker.make(usual_recipe(3)) else panic("no puzzle")) == [:left]
   expect hints([:top, :top, :left, :left]) == ["top", "top", "left", "left"]
 }
 

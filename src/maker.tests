@@ -1,8 +1,6 @@
-fn made(recipe: Recipe) -> Puzzle { make(recipe) else panic("no puzzle for {recipe}") }
+import ./samples { usual_recipe }
 
-fn usual(seed: u64) -> Recipe {
-  Recipe { yard: Yard { width: 12, height: 10 }, bounces: 2, aims: 5, seed }
-}
+fn made(recipe: Recipe) -> Puzzle { make(recipe) else panic("no puzzle for {recipe}") }
 
 test "every recipe off the grid gets the puzzle that it asks for" (drawn: Recipe) {
   set_time_limit(120s)
@@ -14,7 +12,7 @@ test "every recipe off the grid gets the puzzle that it asks for" (drawn: Recipe
 
 test "the usual yard always has a puzzle on the grid" (seed: u64, bounces: Bounces) {
   set_time_limit(120s)
-  result = made(Recipe { ..usual(seed), bounces, on_grid: true })
+  result = made(Recipe { ..usual_recipe(seed), bounces, on_grid: true })
   expect result.shots.size == 5
   expect result.shots.all(each => shot.bounces_on_grid(result.scene, each.aim))
 }
@@ -25,13 +23,13 @@ test "the most crowded recipe works" {
 }
 
 test "a seed repeats its puzzle, and another seed makes another" {
-  expect made(usual(1)) == made(usual(1))
-  expect made(usual(1)).scene != made(usual(2)).scene
+  expect made(usual_recipe(1)) == made(usual_recipe(1))
+  expect made(usual_recipe(1)).scene != made(usual_recipe(2)).scene
 }
 
 test "with the default options, no letter is a good guess" {
   set_time_limit(120s)
   var wins = [0; 5]
-  for seed in 0..200 { wins[made(usual(u64(seed))).answer] += 1 }
+  for seed in 0..200 { wins[made(usual_recipe(u64(seed))).answer] += 1 }
   expect wins.all(count => 25 <= count <= 55)
 }

@@ -1,8 +1,7 @@
-import ./yard { Yard }
+import ./samples { usual_recipe }
 
 fn ladder(sheets: SheetCount, bounces: Bounces, up_to: Bounces) -> Plan {
-  easiest = Recipe { yard: Yard { width: 12, height: 10 }, bounces, aims: 5, seed: 0 }
-  Plan { easiest, up_to, sheets }
+  Plan { easiest: Recipe { ..usual_recipe(0), bounces }, up_to, sheets }
 }
 
 fn summaries(plan: Plan) -> Text { plan.levels().map(level => level.summary()).join("; ") }

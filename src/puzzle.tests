@@ -1,6 +1,5 @@
+import ./samples { at }
 import ./yard { Yard }
-
-fn at(x: Int, y: Int) -> Spot { Spot { x, y } }
 
 // The shooter and the target are level, so a bounce halfway between them scores, above or below.
 const above = at(6, 8)

@@ -1,4 +1,4 @@
-fn at(x: Int, y: Int) -> Spot { Spot { x, y } }
+import ./samples { at }
 
 // The shot from (1, 3) to (6, 8) goes on to (10, 4), (6, 0) and (0, 6).
 fn shoot(target: Spot, blockers: [Spot], bounces: Size) -> Shot {

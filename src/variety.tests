@@ -1,6 +1,5 @@
+import ./samples { at }
 import ./shot { Scene }
-
-fn at(x: Int, y: Int) -> Spot { Spot { x, y } }
 
 // The shooter and the target are level, and the blockers spoil the bounce above them.
 fn layout(yard: Yard, blockers: [Spot], move: fn(Spot) -> Spot) -> Puzzle {
