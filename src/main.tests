@@ -1,6 +1,7 @@
 import file_details
 import system { FakeDisk }
 import server/scenarios { CommandResult, main_host, read_file, run_command, write_file }
+import ./reading { answer_on, footer_options, saved, without_lines_that_have }
 
 fn with_tool(scene: fn()) { scenarios.run(main, autostart: false, scene) }
 
@@ -49,11 +50,10 @@ fn surroundings(seed: Int) -> Text {
 test "around its yard, a sheet is the same whichever letter is the answer" with scenarios {
   with_tool(() => {
     first = surroundings(0)
-    var answers = Set<u8>()
+    var answers = Set<Text>()
     for seed in 1..=30 {
       expect surroundings(seed) == first
-      (_, some(rest)) = (read_file("k.svg") else "").cut_text("key: aim ") else panic("no answer")
-      answers.add(rest[0])
+      answers.add(answer_on(saved("k.svg")))
     }
 
     expect answers.size == 5
@@ -77,7 +77,7 @@ test "it saves the puzzle and its key, and asking for a key doesn't change the p
     page = run_command("--seed 7").stdout
     expect run_command("--seed 7 --out p.svg --key k.svg") == CommandResult {}
     expect read_file("p.svg") == page
-    expect (read_file("k.svg") else "").contains("Bank Shot key: aim ")
+    expect answer_on(saved("k.svg")) == "A"
     expect run_command("--seed 7 --key again.svg") == CommandResult { stdout: page }
     expect read_file("again.svg") == read_file("k.svg")
   })
@@ -247,17 +247,6 @@ test "a search that gives up names its seed, and leaves the files as they were" 
   })
 }
 
-fn saved(path: Str) -> Text { read_file(path) else panic("{path} wasn't saved") }
-
-fn footer_options(page: Str) -> Text {
-  (_, some(footer)) = page.cut_text(">bank-shot ") else panic("the page has no footer")
-  footer.cut('<').0
-}
-
-fn without_lines_that_have(page: Str, words: Str) -> Text {
-  page.split('\n').filter(line => not line.contains(words)).join("\n")
-}
-
 test "a set's pages are numbered, and are otherwise what their footers make" with scenarios {
   with_tool(() => {
     expect run_command(
@@ -292,9 +281,8 @@ test "the list of answers agrees with the keys, and its footer makes the set aga
     rows = list.split_text("<g class='answer'>").list()
     expect rows.size == 1 + 3
     for number in 1..=3 {
-      (_, some(rest)) =
-        saved("class/key-0{number}.svg").cut_text("key: aim ") else panic("no answer")
-      expect rows[number].contains(">Sheet {number}<") and rows[number].contains(">{rest[..1]}<")
+      answer = answer_on(saved("class/key-0{number}.svg"))
+      expect rows[number].contains(">Sheet {number}<") and rows[number].contains(">{answer}<")
       expect saved("FOLDER/sheet-0{number}.svg") == saved("class/sheet-0{number}.svg")
     }
   })
@@ -392,6 +380,13 @@ fn expect_hint(page: Str, walls: Str) {
     and page.contains(">Hint: the first bounce is on the {walls} wall.<")
 }
 
+// This leaves the pages in p.svg and k.svg.
+fn expect_hinted_puzzle(options: Str, walls: Str, answer: Str) {
+  expect run_command("--hint {options} --out p.svg --key k.svg") == CommandResult {}
+  expect_hint(saved("p.svg"), walls)
+  expect answer_on(saved("k.svg")) == answer
+}
+
 fn without_hint_option(page: Str) -> Text {
   expect footer_options(page).count(" --hint") == 1
   page.replace(" --hint", "")
@@ -406,9 +401,7 @@ test "a hint adds a line to the sheet and a word to the footers, and nothing els
       ("--bounces 5 --aims 8 --width 16 --height 16 --seed 2", "top", "B"),
     )
 
-    expect run_command("--hint {options} --out p.svg --key k.svg") == CommandResult {}
-    expect_hint(saved("p.svg"), walls)
-    expect saved("k.svg").contains("key: aim {answer}<")
+    expect_hinted_puzzle(options, walls, answer)
     expect without_lines_that_have(without_hint_option(saved("p.svg")), ">Hint: ")
       == run_command("{options} --key plain.svg").stdout
     expect without_hint_option(saved("k.svg")) == saved("plain.svg")
@@ -426,7 +419,7 @@ test "a hinted set is the plain one with a hint on each sheet" with scenarios {
       page = saved("helped/sheet-0{number}.svg")
       key_page = saved("helped/key-0{number}.svg")
       expect_hint(page, walls)
-      expect key_page.contains("key: aim {answer}<") and saved("helped/sheets.html").contains(page)
+      expect answer_on(key_page) == answer and saved("helped/sheets.html").contains(page)
       expect without_lines_that_have(without_hint_option(page), ">Hint: ")
         == saved("plain/sheet-0{number}.svg")
       expect without_hint_option(key_page) == saved("plain/key-0{number}.svg")
@@ -456,20 +449,13 @@ test "a hint doesn't single out an aim that's alone on its wall" with scenarios 
     expect_hint(run_command("--hint --seed 6").stdout, "top or right")
 
     // Here the answer shares the right wall, and the only lone aim is at the top.
-    expect_hint(run_command("--hint --seed 9").stdout, "top or right")
+    expect_hinted_puzzle("--seed 9", "top or right", "B")
   })
 }
 
 test "with one aim on each wall, a hint names two of the walls" with scenarios {
   with_tool(() => {
-    (options, walls, answer) = each(
-      ("--aims 4 --seed 8", "bottom or left", "C"),
-      ("--aims 4 --seed 40", "top or right", "A"),
-      ("--seed 9", "top or right", "B"),  // This has five aims, and keeps the hint that it had.
-    )
-
-    expect run_command("--hint {options} --out p.svg --key k.svg") == CommandResult {}
-    expect_hint(saved("p.svg"), walls)
-    expect saved("k.svg").contains("key: aim {answer}<")
+    expect_hinted_puzzle("--aims 4 --seed 8", "bottom or left", "C")
+    expect_hinted_puzzle("--aims 4 --seed 40", "top or right", "A")
   })
 }
