@@ -3,11 +3,9 @@
 
 import hashlib
 import itertools
-import os
-import subprocess
-import tempfile
 
-from every_recipe import describe
+from helpers.program import STDOUT, make_puzzle, make_set, run
+from helpers.reading import describe
 
 # If this changes, sheets that were printed earlier get the wrong keys.
 KNOWN_PUZZLES = "893a796c42865be377f82101fc08d27e6e76d7e1b23c22af64b467bae9310b5b"
@@ -31,24 +29,17 @@ HIGHEST_LEVEL = [
     "555555555",
 ]
 
-
-def run(options):
-    return subprocess.run([os.environ["PROGRAM"], *options.split()], capture_output=True, text=True)
-
-
 digest = hashlib.sha256()
 for seed, (width, height) in enumerate(itertools.product(range(8, 17), repeat=2)):
     yard = f"--on-grid --seed {seed} --width {width} --height {height}"
     for bounces in range(1, 6):
-        result = run(f"{yard} --bounces {bounces} --key /dev/stdout")
-        has_layout = bounces < NO_LAYOUT.get((min(width, height), max(width, height)), 6)
-        assert result.returncode == (0 if has_layout else 1), result.args
-        if has_layout:
-            digest.update(describe(*result.stdout.split("</svg>")[:2]).encode())
+        options = f"{yard} --bounces {bounces}"
+        if bounces < NO_LAYOUT.get((min(width, height), max(width, height)), 6):
+            digest.update(describe(*make_puzzle(options)).encode())
+        else:
+            assert run(f"{options} --key {STDOUT}").returncode == 1, options
 
     level = int(HIGHEST_LEVEL[height - 8][width - 8])
-    with tempfile.TemporaryDirectory(dir=".") as folder:
-        result = run(f"{yard} --set {8 * level} --bounces 1 --up-to {level} --dir {folder}")
-        assert result.returncode == 0, result.args
+    make_set(f"{yard} --set {8 * level} --bounces 1 --up-to {level}")
 
 assert digest.hexdigest() == KNOWN_PUZZLES, f"a seed makes a different puzzle: {digest.hexdigest()}"

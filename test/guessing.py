@@ -2,17 +2,16 @@
 """Counts each letter's wins with the options that share them out least evenly. See README.md."""
 
 import collections
-import os
-import re
-import subprocess
+
+from helpers.program import make_puzzle
+from helpers.reading import answer_on
 
 SEEDS = range(400)
 
 
 def answer(options):
-    command = [os.environ["PROGRAM"], *options.split(), "--key", "/dev/stdout"]
-    pages = subprocess.run(command, check=True, stdout=subprocess.PIPE, text=True).stdout
-    return re.search(r"key: aim (\w)", pages)[1]
+    _, key = make_puzzle(options)
+    return answer_on(key)
 
 
 for width, height, bounces in [(8, 9, 5), (9, 8, 5), (11, 8, 4), (8, 8, 4)]:

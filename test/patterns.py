@@ -3,7 +3,8 @@
 
 import collections
 
-from every_set import make
+from helpers.program import make_set
+from helpers.reading import answer_on, seed_on
 
 # What a pupil might go by, given the sheet's position, its seed and all of the earlier answers.
 CLUES = {
@@ -16,6 +17,10 @@ CLUES = {
 }
 
 
+def seeds_and_answers(options):
+    return [(seed_on(key), answer_on(key)) for key in make_set(options)]
+
+
 def guesses(sets, clue):
     for sheets in sets:
         letters = "".join(letter for _, letter in sheets)
@@ -25,7 +30,7 @@ def guesses(sets, clue):
 
 # The pupil learns the likeliest letter for each clue from half of the sets, and tries it on the rest.
 for options in ("--set 20", "--set 20 --bounces 1 --up-to 5 --on-grid"):
-    sets = [make(f"{options} --seed {seed}") for seed in range(100)]
+    sets = [seeds_and_answers(f"{options} --seed {seed}") for seed in range(100)]
     for name, clue in CLUES.items():
         seen = collections.Counter(guesses(sets[:50], clue))
         right = [letter == max("ABCDE", key=lambda guess: seen[sign, guess]) for sign, letter in guesses(sets[50:], clue)]

@@ -9,6 +9,8 @@ import sys
 import zlib
 from pathlib import Path
 
+from helpers.program import succeed
+
 POINTS_PER_MM = 72 / 25.4
 UPRIGHT, SIDEWAYS = (210, 297), (297, 210)
 
@@ -44,22 +46,18 @@ def expect_printed(file, size, count=1):
         assert abs(outer * inner / POINTS_PER_MM - 1) < 0.001, f"{file} isn't at full size"
 
 
-def make(options):
-    subprocess.run([os.environ["PROGRAM"], *options.split()], check=True)
-
-
 for sheets, options in [(2, ""), (40, ""), (3, "--hint --width 16 --height 16")]:
-    make(f"--set {sheets} --dir set --seed 1 {options}")
+    succeed(f"--set {sheets} --dir set --seed 1 {options}")
     os.rename("set/sheets.html", "alone.html")
     shutil.rmtree("set")
     expect_printed("alone.html", UPRIGHT, sheets)
 
-make("--seed 1 --out p.svg --key k.svg")
+succeed("--seed 1 --out p.svg --key k.svg")
 expect_printed("p.svg", UPRIGHT)
 expect_printed("k.svg", SIDEWAYS)
 
 # Every picture in a set's folder is printed, whatever kind it is, and then the fullest of each kind.
-make("--set 2 --dir small --seed 2 --bounces 1 --aims 2 --width 8 --height 8 --on-grid")
-make("--set 40 --dir large --seed 3 --bounces 5 --aims 8 --width 16 --height 16 --hint")
+succeed("--set 2 --dir small --seed 2 --bounces 1 --aims 2 --width 8 --height 8 --on-grid")
+succeed("--set 40 --dir large --seed 3 --bounces 5 --aims 8 --width 16 --height 16 --hint")
 for file in [*sorted(Path("small").glob("*.svg")), *(Path("large", f"{name}.svg") for name in ("sheet-40", "key-40", "answers"))]:
     expect_printed(file, SIDEWAYS if file.name.startswith("key") else UPRIGHT)
