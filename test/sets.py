@@ -11,23 +11,13 @@ import subprocess
 import xml.etree.ElementTree as ElementTree
 from pathlib import Path
 
-from solve import SVG, expect_on_a4, groups, solve, texts
-
-
-def command(options):
-    return [os.environ["PROGRAM"], *options.split()]
-
-
-def run(options):
-    return subprocess.run(command(options), capture_output=True, text=True)
+from helpers.program import command, make_puzzle, run
+from helpers.reading import footer_options, seed_on
+from helpers.solver import SVG, expect_on_a4, groups, solve, texts
 
 
 def contents(folder):
     return {file.name: file.read_text() for file in Path(folder).iterdir()}
-
-
-def footer(page):
-    return texts(page)[-1].removeprefix("bank-shot ")
 
 
 def placings(solution):
@@ -73,21 +63,20 @@ def check_folder(folder, levels):
     pages = [f"{kind}-{number:02}.svg" for number in numbers for kind in ("sheet", "key")]
     assert sorted(files) == sorted([*pages, "sheets.html", "answers.svg"])
 
-    answers = ElementTree.fromstring(files["answers.svg"])
+    answers, set_options = ElementTree.fromstring(files["answers.svg"]), footer_options(files["answers.svg"])
     expect_on_a4(answers, 210, 297)
     expect_nothing_covered(answers)
-    shared = re.search(r"--aims .*?(?= --set)", footer(answers))[0]
+    shared = re.search(r"--aims .*?(?= --set)", set_options)[0]
     for number, count, row in zip(numbers, bounces, groups(answers, "answer"), strict=True):
-        pair = [files[f"{kind}-{number:02}.svg"] for kind in ("sheet", "key")]
-        sheet, key = map(ElementTree.fromstring, pair)
-        seed = footer(sheet).split()[1]
+        sheet, key = (files[f"{kind}-{number:02}.svg"] for kind in ("sheet", "key"))
+        seed = seed_on(sheet)
         solution = solve(f"--seed {seed} --bounces {count} {shared}", sheet, key)
         assert texts(row) == [f"Sheet {number}", f"{count} bounce" + "s" * (count > 1), solution.answer, f"seed {seed}"]
-        assert seed != footer(answers).split()[1], "the set's own seed is on a sheet"
+        assert seed != seed_on(files["answers.svg"]), "the set's own seed is on a sheet"
         solutions.append(solution)
 
-        unnumbered, labels = re.subn(f"<text .*>Sheet {number}</text>\n", "", "".join(pair))
-        assert labels == 2 and run(f"{footer(sheet)} --key /dev/stdout").stdout == unnumbered
+        unnumbered, labels = re.subn(f"<text .*>Sheet {number}</text>\n", "", sheet + key)
+        assert labels == 2 and "".join(make_puzzle(footer_options(sheet))) == unnumbered
 
     assert re.findall(r"<svg .*?</svg>\n", files["sheets.html"], re.S) == [files[name] for name in pages[::2]]
 
@@ -96,7 +85,7 @@ def check_folder(folder, levels):
     assert max(collections.Counter(each.answer for each in solutions).values()) <= cap, "a letter wins too often"
     assert sum(map(answer_is_farthest, solutions)) <= cap, "the farthest aim wins too often"
 
-    assert run(footer(answers).replace("FOLDER", f"{folder}-again")).stdout == levels
+    assert run(set_options.replace("FOLDER", f"{folder}-again")).stdout == levels
     assert contents(f"{folder}-again") == files, "the footer makes another set"
 
 
@@ -137,7 +126,7 @@ expect_set("--set 20 --dir square --bounces 1 --width 8 --height 8 --on-grid --s
 
 # A printed set's footer, with --hint, makes a copy that differs only in its hints and its footers.
 plain = contents("ladder")
-result = run(footer(ElementTree.fromstring(plain["answers.svg"])).replace("FOLDER", "helped --hint"))
+result = run(footer_options(plain["answers.svg"]).replace("FOLDER", "helped --hint"))
 assert result.returncode == 0 and "--hint" in contents("helped")["answers.svg"], result
 check_folder("helped", result.stdout)
 assert {name: re.sub(" --hint|<text .*>Hint: .*\n", "", page) for name, page in contents("helped").items()} == plain
