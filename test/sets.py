@@ -7,11 +7,11 @@ import math
 import os
 import re
 import resource
-import subprocess
 import xml.etree.ElementTree as ElementTree
 from pathlib import Path
 
-from helpers.program import command, make_puzzle, run
+from helpers.checks import check
+from helpers.program import closed_pipe, make_puzzle, run, run_in_shell, start
 from helpers.reading import footer_options, seed_on
 from helpers.solver import SVG, expect_on_a4, groups, solve, texts
 
@@ -54,7 +54,7 @@ def expect_nothing_covered(answers):
         assert not (words and a[0] < b[2] and b[0] < a[2] and a[1] < b[3] and b[1] < a[3]), f"{words} is covered"
 
 
-def check_folder(folder, levels):
+def expect_folder(folder, levels):
     files, solutions = contents(folder), []
     bounces = []
     for first, last, count in re.findall(r"Sheets? (\d+)(?: to (\d+))?: (\d)", levels):
@@ -92,7 +92,7 @@ def check_folder(folder, levels):
 def expect_set(options, levels):
     result = run(options)
     assert (result.returncode, result.stdout, result.stderr) == (0, levels, ""), result
-    check_folder(re.search(r"--dir (\S+)", options)[1], levels)
+    expect_folder(re.search(r"--dir (\S+)", options)[1], levels)
 
 
 def expect_failure(options, code, words):
@@ -104,68 +104,98 @@ def expect_failure(options, code, words):
     assert sorted(Path().rglob("*")) == before, f"{options} wrote something"
 
 
-expect_set("--set 30 --dir class --seed 7", "Sheets 1 to 30: 2 bounces\n")
-expect_failure("--set 10 --dir class --seed 8", 2, "must be empty")
-expect_set(
-    "--set 32 --dir ladder --bounces 1 --up-to 5 --on-grid --seed 18446744073709551615",
-    "Sheets 1 to 7: 1 bounce\nSheets 8 to 14: 2 bounces\nSheets 15 to 20: 3 bounces\n"
-    "Sheets 21 to 26: 4 bounces\nSheets 27 to 32: 5 bounces\n",
-)
-expect_set("--set 40 --dir starters --bounces 1 --aims 2 --seed 0", "Sheets 1 to 40: 1 bounce\n")
-expect_failure(
-    "--set 40 --dir club --on-grid --bounces 5 --aims 8 --width 8 --height 8 --seed 1",
-    1,
-    "too few fair layouts, so try a lower --set, fewer --bounces or --aims",
-)
-expect_set("--set 4 --dir club --up-to 4 --seed 1", "Sheets 1 to 2: 2 bounces\nSheet 3: 3 bounces\nSheet 4: 4 bounces\n")
-expect_failure("--set 3 --dir short --up-to 5 --seed 1", 2, "for each level")
-expect_failure("--on-grid --bounces 5 --width 11 --height 13 --seed 1", 1, "no fair layout")
+@check
+def a_usual_set_is_made_and_its_folder_is_then_refused():
+    expect_set("--set 30 --dir class --seed 7", "Sheets 1 to 30: 2 bounces\n")
+    expect_failure("--set 10 --dir class --seed 8", 2, "must be empty")
 
-# This square yard has only 30 winning shots, so a set of 20 soon meets each one turned.
-expect_set("--set 20 --dir square --bounces 1 --width 8 --height 8 --on-grid --seed 1", "Sheets 1 to 20: 1 bounce\n")
 
-# A printed set's footer, with --hint, makes a copy that differs only in its hints and its footers.
-plain = contents("ladder")
-result = run(footer_options(plain["answers.svg"]).replace("FOLDER", "helped --hint"))
-assert result.returncode == 0 and "--hint" in contents("helped")["answers.svg"], result
-check_folder("helped", result.stdout)
-assert {name: re.sub(" --hint|<text .*>Hint: .*\n", "", page) for name, page in contents("helped").items()} == plain
-expect_set(
-    "--set 40 --dir largest --bounces 5 --aims 8 --width 16 --height 16 --seed 1 --hint", "Sheets 1 to 40: 5 bounces\n"
-)
+@check
+def the_largest_sets_are_made_with_the_easiest_and_the_hardest_puzzles():
+    expect_set("--set 40 --dir starters --bounces 1 --aims 2 --seed 0", "Sheets 1 to 40: 1 bounce\n")
+    expect_set(
+        "--set 40 --dir largest --bounces 5 --aims 8 --width 16 --height 16 --seed 1 --hint", "Sheets 1 to 40: 5 bounces\n"
+    )
 
-# These are about the slowest ways to fail.
-expect_failure("--set 40 --dir slow --bounces 5 --aims 8 --width 9 --height 9 --seed 1", 1, "too few")
-expect_failure("--on-grid --bounces 5 --width 15 --height 15 --seed 1", 1, "no fair layout")
 
-os.symlink("nowhere", "broken")
-expect_failure("--set 2 --dir broken", 2, "must be empty")
-expect_failure("--set 2 --dir class/answers.svg/below", 3, "the set is incomplete")
+@check
+def a_square_yard_repeats_no_shot_even_when_turned():
+    # This yard has only 30 winning shots, so a set of 20 soon meets each one turned.
+    expect_set("--set 20 --dir square --bounces 1 --width 8 --height 8 --on-grid --seed 1", "Sheets 1 to 20: 1 bounce\n")
 
-# A set is whole even if its levels can't be printed.
-result = subprocess.run(command("--set 30 --seed 1 --dir unprinted"), stdout=open("/dev/full", "w"), stderr=subprocess.PIPE, text=True)
-assert result.returncode == 0 and "the set is saved, but its levels couldn't be printed" in result.stderr, result
-check_folder("unprinted", "Sheets 1 to 30: 2 bounces\n")
 
-# That goes for any way to lose them, except that a closed pipe ends it quietly, as usual.
-reader, closed_pipe = os.pipe()
-os.close(reader)
-for at, (redirection, code, has_message) in enumerate(
-    [(">&-", 0, True), ("1</dev/null", 0, True), (">/dev/full 2>&1", 0, False), ("", 141, False)]
-):
-    shell = ["sh", "-c", f'"$@" {redirection}; exit $?', "sh", *command(f"--set 2 --seed 1 --dir lost-{at}")]
-    result = subprocess.run(shell, stdout=closed_pipe, stderr=subprocess.PIPE, text=True)
-    assert result.returncode == code and ("the set is saved" in result.stderr if has_message else not result.stderr), result
-    check_folder(f"lost-{at}", "Sheets 1 to 2: 2 bounces\n")
+@check
+def a_sets_footer_with_hint_makes_a_copy_that_differs_only_in_hints_and_footers():
+    levels = (
+        "Sheets 1 to 7: 1 bounce\nSheets 8 to 14: 2 bounces\nSheets 15 to 20: 3 bounces\n"
+        "Sheets 21 to 26: 4 bounces\nSheets 27 to 32: 5 bounces\n"
+    )
+    expect_set("--set 32 --dir ladder --bounces 1 --up-to 5 --on-grid --seed 18446744073709551615", levels)
+    plain = contents("ladder")
 
-# Of several runs into one empty folder, one saves its set, and the others are refused and add nothing to it.
-os.mkdir("race")
-racers = [
-    subprocess.Popen(command(f"--set {8 + seed} --dir race --seed {seed}"), stdout=subprocess.PIPE, stderr=subprocess.PIPE, text=True)
-    for seed in range(4)
-]
-results = [(*racer.communicate(), racer.returncode) for racer in racers]
-[levels] = [printed for printed, _, code in results if code == 0]
-refusal = run("--set 2 --dir race").stderr
-assert all(result in [(levels, "", 0), ("", refusal, 2)] for result in results), results
-check_folder("race", levels)
+    expect_set(footer_options(plain["answers.svg"]).replace("FOLDER", "helped --hint"), levels)
+    hinted = contents("helped")
+    assert "--hint" in hinted["answers.svg"]
+    assert {name: re.sub(" --hint|<text .*>Hint: .*\n", "", page) for name, page in hinted.items()} == plain
+
+
+@check
+def a_search_that_fails_leaves_its_folder_free():
+    expect_failure(
+        "--set 40 --dir club --on-grid --bounces 5 --aims 8 --width 8 --height 8 --seed 1",
+        1,
+        "too few fair layouts, so try a lower --set, fewer --bounces or --aims",
+    )
+    expect_set("--set 4 --dir club --up-to 4 --seed 1", "Sheets 1 to 2: 2 bounces\nSheet 3: 3 bounces\nSheet 4: 4 bounces\n")
+
+
+@check
+def hopeless_searches_give_up_in_time():
+    expect_failure("--on-grid --bounces 5 --width 11 --height 13 --seed 1", 1, "no fair layout")
+
+    # These are about the slowest ways to fail.
+    expect_failure("--set 40 --dir slow --bounces 5 --aims 8 --width 9 --height 9 --seed 1", 1, "too few")
+    expect_failure("--on-grid --bounces 5 --width 15 --height 15 --seed 1", 1, "no fair layout")
+
+
+@check
+def a_set_with_more_levels_than_sheets_is_refused():
+    expect_failure("--set 3 --dir short --up-to 5 --seed 1", 2, "for each level")
+
+
+@check
+def a_broken_link_is_not_a_new_folder():
+    os.symlink("nowhere", "broken")
+    expect_failure("--set 2 --dir broken", 2, "must be empty")
+
+
+@check
+def a_folder_below_a_file_is_reported():
+    Path("file").write_text("last week's")
+    expect_failure("--set 2 --dir file/below", 3, "the set is incomplete")
+
+
+@check
+def a_set_is_whole_even_if_its_levels_cannot_be_printed():
+    result = run("--set 30 --seed 1 --dir unprinted", stdout=open("/dev/full", "w"))
+    assert result.returncode == 0 and "the set is saved, but its levels couldn't be printed" in result.stderr, result
+    expect_folder("unprinted", "Sheets 1 to 30: 2 bounces\n")
+
+    # That goes for any way to lose them, except that a closed pipe ends it quietly, as usual.
+    for at, (redirection, code, has_message) in enumerate(
+        [(">&-", 0, True), ("1</dev/null", 0, True), (">/dev/full 2>&1", 0, False), ("", 141, False)]
+    ):
+        result = run_in_shell(f"--set 2 --seed 1 --dir lost-{at}", redirection, stdout=closed_pipe())
+        assert result.returncode == code and ("the set is saved" in result.stderr if has_message else not result.stderr), result
+        expect_folder(f"lost-{at}", "Sheets 1 to 2: 2 bounces\n")
+
+
+@check
+def of_several_runs_into_one_folder_one_saves_its_set_and_the_rest_add_nothing():
+    os.mkdir("race")
+    racers = [start(f"--set {8 + seed} --dir race --seed {seed}") for seed in range(4)]
+    results = [(*racer.communicate(), racer.returncode) for racer in racers]
+    [levels] = [printed for printed, _, code in results if code == 0]
+    refusal = run("--set 2 --dir race").stderr
+    assert all(result in [(levels, "", 0), ("", refusal, 2)] for result in results), results
+    expect_folder("race", levels)

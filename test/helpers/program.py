@@ -18,6 +18,12 @@ def run(options, **settings):
     return subprocess.run(command(options), **(CAPTURED | settings))
 
 
+def run_in_shell(options, redirection, **settings):
+    """Is like `run`, for what only a shell does, such as closing standard output."""
+    shell = ["sh", "-c", f'"$@" {redirection}; exit $?', "sh", *command(options)]
+    return subprocess.run(shell, **(CAPTURED | settings))
+
+
 def start(options):
     """Returns a process that's still running."""
     return subprocess.Popen(command(options), **CAPTURED)
