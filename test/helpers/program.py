@@ -13,6 +13,11 @@ def command(options):
     return [os.environ["PROGRAM"], *options.split()]
 
 
+def output_options(out, key):
+    """The puzzle is printed if `out` is None."""
+    return f"--key {key}" + (f" --out {out}" if out else "")
+
+
 def run(options, **settings):
     """Returns how the run ended, and what it printed. The settings are those of subprocess.run."""
     return subprocess.run(command(options), **(CAPTURED | settings))
