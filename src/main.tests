@@ -4,6 +4,8 @@
 import server/scenarios { CommandResult, read_file, run_command }
 import ./reading { answer_on, footer_options, saved }
 
+const smallest_sheet: [u8] = embed "golden/smallest-sheet.svg"
+
 pub fn with_tool(scene: fn()) { scenarios.run(main, autostart: false, scene) }
 
 // Off the grid, no options are known that use up the usual attempts, so this allows only one.
@@ -25,6 +27,15 @@ test "it prints a puzzle that follows the options" with scenarios {
     expect run.stdout.contains("after exactly 3 bounces?")
     expect run.stdout.contains(">F<") and not run.stdout.contains(">G<")
     expect run_command("--bounces 1").stdout.contains("after exactly 1 bounce?")
+  })
+}
+
+test "the smallest puzzle's sheet is drawn just as it was, and its answer is A" with scenarios {
+  with_tool(() => {
+    options = "--seed 1 --bounces 1 --aims 2 --width 8 --height 8"
+    run = run_command(options)
+    expect run.exit_code == 0 and run.stdout.bytes == smallest_sheet
+    expect run_command("{options} --key k.svg") == run and answer_on(saved("k.svg")) == "A"
   })
 }
 

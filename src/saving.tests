@@ -75,6 +75,8 @@ test "the key never takes the puzzle's place" with scenarios {
     }
 
     expect read_file("p.svg") is none
+    expect run_command("--set 2 --dir p.svg --bounces 4 --up-to 5 --seed 7")
+      == CommandResult { stdout: "Sheet 1: 4 bounces\nSheet 2: 5 bounces\n" }
   })
 }
 
@@ -94,6 +96,16 @@ test "a page that can't be saved is reported" with scenarios {
 
     lost_key = run_command("--out p.svg --key nowhere/k.svg")
     expect lost_key.exit_code == 3 and lost_key.stderr.contains("can't write the key")
+  })
+}
+
+test "if neither page can be saved, the puzzle is the one that's reported" with scenarios {
+  with_tool(() => {
+    write_file("class/.hidden", "last week's\n")
+    before = all_files()
+    run = run_command("--seed 1 --out missing/p.svg --key class")
+    expect run.exit_code == 3 and run.stdout == "" and run.stderr.contains("can't write the puzzle")
+    expect all_files() == before
   })
 }
 

@@ -150,6 +150,17 @@ def a_search_that_fails_leaves_its_folder_free():
 
 
 @check
+def a_seed_can_miss_a_set_that_the_next_one_finds():
+    options = "--on-grid --width 11 --height 14 --set 40 --bounces 1 --up-to 5 --dir class"
+    expect_failure(f"{options} --seed 5007", 1, "too few")
+    expect_set(
+        f"{options} --seed 5008",
+        "Sheets 1 to 8: 1 bounce\nSheets 9 to 16: 2 bounces\nSheets 17 to 24: 3 bounces\n"
+        "Sheets 25 to 32: 4 bounces\nSheets 33 to 40: 5 bounces\n",
+    )
+
+
+@check
 def hopeless_searches_give_up_in_time():
     expect_failure("--on-grid --bounces 5 --width 11 --height 13 --seed 1", 1, "no fair layout")
 
