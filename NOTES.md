@@ -45,19 +45,16 @@ Layouts and shots:
 Searching:
 
 - A search gives up after a fixed amount of work, and not by the clock, so that a footer works on a slow
-  machine too. It takes under ten seconds, and may miss a rare layout or set that another seed finds.
-- In the 12 by 10 yard, every set without `--on-grid` succeeds. With it and five aims, so do single
-  puzzles, and sets of up to eight sheets a level.
+  machine too. It takes under ten seconds, and may miss a rare layout that another seed finds.
 - A set that fails for want of layouts says "too few", even if it found none.
 
 Saving:
 
-- `--out` and `--key` replace files that are already there. If the two pages would go to one file, by
-  any names or by redirection, the command is refused and the file is left as it was, or absent.
-  Without `--out`, `--key /dev/stdout` may print the key after the puzzle, to a pipe or a terminal.
+- If the two pages would go to one file, by any names or by redirection, the command is refused and the
+  file is left as it was, or absent. Without `--out`, `--key /dev/stdout` may print the key after the
+  puzzle, to a pipe or a terminal.
 - A printed puzzle comes out before its key is tried. A key is printed only once its puzzle has been
   printed or written in full, though the puzzle's file is replaced after that.
-- A folder that holds only hidden files isn't empty.
 - A set never replaces a file. If its save fails or is killed, the files so far stay, and `answers.svg`,
   which is saved last, is missing.
 
@@ -76,5 +73,3 @@ Hints:
   If there's only one of those, it's pooled with the wall that has the next fewest aims, not counting empty
   walls, and the first clockwise from the top if two tie. If there are four, they make two pools: top and
   right, and bottom and left.
-- A hint may rule out no aim.
-- A hint covers nothing, even with the largest yard, and moves nothing else on the sheet.

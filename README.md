@@ -1,97 +1,84 @@
 # Bank Shot Puzzles
 
-Makes marble-shooting puzzles for practicing reflection on squared paper: which lettered aim bounces
-off a set number of walls and reaches the target, without touching another marble?
+This program makes puzzles with which geometry pupils can practice reflection on squared paper. Each
+puzzle shows a walled yard with a shooter, a target, some blocking marbles and several lettered aims on the
+walls. The pupil uses a pencil and ruler to find the one aim that bounces off a set number of walls and
+reaches the target, without touching another marble.
 
-The puzzle is an A4 page in SVG. Print it at full size, and its squares are 1 cm. The key is a second
-page. It shows the bouncing path beside the mirrored yards in which it becomes straight, gives each
-bounce as an exact fraction, and shows where each wrong aim is blocked.
+You can make a single puzzle, or a class set in which every pupil gets a different one. Each puzzle is a
+page of A4, and has a second page as its key. The key shows the bouncing path beside the mirrored yards in
+which it becomes straight. It also gives each bounce as an exact fraction, and shows where each wrong aim is
+blocked.
 
-## Running it
+## Make and print a puzzle
 
-Build it with `stet build`, which writes tmp/main.
+You need Stet to build the program. Run these commands in this folder. The first writes the program to
+tmp/main, and you only need it once.
 
-    tmp/main --out puzzle.svg --key key.svg
-    tmp/main --seed 7 --bounces 4 --aims 8 --width 16 --height 12 > hard.svg
-    tmp/main --set 30 --dir class --bounces 1 --up-to 3 --on-grid
+    stet build
+    tmp/main --seed 7 --out puzzle.svg --key key.svg
 
-| Option | Meaning | Default |
+That saves a puzzle in `puzzle.svg` and its key in `key.svg`, and replaces any files that have those names.
+This puzzle has two bounces and five aims, and its answer is A. The *seed* is the number that picks the
+puzzle, so leave out `--seed 7` to get a new one each time.
+
+To print a page, open its SVG file in the Chromium browser and print it with the default settings. It comes
+out as one page of A4 at full size, and a key comes out sideways. If you've changed those settings, or use
+another program, choose A4, 100% and no margins, and landscape for a key. Then check that a puzzle's squares
+are 1 cm wide.
+
+Each page's footer has the command that makes it again, so you can get a key later. The footer calls the
+program `bank-shot`, so type `tmp/main` in its place, and add `--out` and `--key`.
+
+## Make and print a class set
+
+This command makes 30 different sheets, which rise from one bounce to three. It saves them in the folder
+`class`, which has to be new or empty. Here too, leave out `--seed 7` to get a new set.
+
+    tmp/main --set 30 --dir class --bounces 1 --up-to 3 --seed 7
+
+It tells you which sheets are at each level. The levels get equally many sheets, and any that are left over
+go one each to the easiest.
+
+    Sheets 1 to 10: 1 bounce
+    Sheets 11 to 20: 2 bounces
+    Sheets 21 to 30: 3 bounces
+
+For the pupils, open `class/sheets.html` in a browser, and print it on A4, at 100% and with no margins. For
+yourself, print `class/answers.svg` as you would a puzzle. Any one sheet or key prints in that way too.
+
+| File | Who it's for | What it holds |
 |-|-|-|
-| `--out FILE` | Save the puzzle here | print it |
-| `--key FILE` | Save the key here | no key |
-| `--bounces N` | 1 to 5 | 2 |
-| `--aims N` | 2 to 8 | 5 |
-| `--width N`, `--height N` | The yard's size, 8 to 16 squares | 12 by 10 |
-| `--on-grid` | Every shot bounces only where grid lines cross | anywhere |
-| `--hint` | The sheet says which wall the first bounce is on | no hint |
-| `--seed N` | Make the same puzzle or set again | a new one |
-| `--set N` | Make a class set of 2 to 40 puzzles | one puzzle |
-| `--dir FOLDER` | Save the set here. It must be new or empty | |
-| `--up-to B` | Have the set rise from `--bounces` to B, at most 5 | one level |
-
-Each page's footer has the options that make it again, so you can get a key later. The exit code is 1
-if the search finds no fair layout or too few, 2 for a wrong option or a folder that isn't empty, and 3
-if a page can't be written. A closed pipe ends it quietly with 141.
-
-If either the puzzle or its key can't be written, both files stay as they were, or absent if they were
-absent. That has limits, and after one of these, check that the two pages' footers match:
-
-- A page that was already printed, to a pipe, a terminal or a file named with `>`, can't be taken back.
-- A run that's killed, or loses power, may have replaced only one of the files.
-- Two runs at once with the same files may leave one's puzzle beside the other's key.
-- If a save fails at its very last step, what was replaced is put back as a copy. Should that fail too,
-  the message says `can't put a file back as it was`.
-
-To print a single page, whether it's a puzzle, a sheet, a key or a list of answers, open its SVG file in
-Chromium and print it with the default settings. It comes out as one page of A4 at full size, and a key
-comes out sideways. If you've changed those settings, or use another program, choose A4, 100% and no
-margins, and landscape for a key. Then check that a puzzle's squares are 1 cm.
-
-## A class set
-
-`--set` needs `--dir`, and doesn't go with `--out` or `--key`. It prints which sheets are at each level,
-and saves these:
-
-| File | For | What it is |
-|-|-|-|
-| `sheets.html` | pupils | Every sheet, in order. Print it from a browser on A4, at 100% and with no margins |
-| `sheet-01.svg` onward | pupils | One sheet. Its footer makes that puzzle again, without the number |
-| `key-01.svg` onward | the teacher | That sheet's key |
-| `answers.svg` | the teacher | Each sheet's bounces, letter and seed. Its footer makes the whole set again, in a FOLDER of your choice |
+| `sheets.html` | The pupils | It has every sheet, in order. |
+| `sheet-01.svg` onward | The pupils | Each is one sheet. Its footer makes that puzzle again, without the number. |
+| `key-01.svg` onward | The teacher | Each is the key to the sheet with its number. |
+| `answers.svg` | The teacher | It lists each sheet's bounces, letter and seed. Its footer makes the whole set again, once you put a new folder in place of the word FOLDER. |
 
 Before marking a sheet, match the seed in its footer with the seed in its row of `answers.svg`. If they
 differ, the list belongs to another set. Two sets made with the same `--seed` and different options can
 share sheets' seeds and still have different answers, so give each set its own seed, or else compare the
 rest of the footers too.
 
-The levels get equally many sheets, and any left over go one each to the easiest. If a save fails, it says
-that the set is incomplete and exits with 3: empty the folder, and run the command again. If only the
-levels can't be printed, it says that the set is saved, and exits with 0, or quietly with 141 for a closed
-pipe. Of two runs that race for one folder, one saves its set. The other changes nothing, and is refused
-with 2, as for any folder that isn't empty.
+No two sheets have the same shooter, target and winning aim, however the yard is flipped or turned. A set
+also has a *cap* on how often one letter wins, which [Guessing](#guessing) explains.
 
-No two sheets have the same shooter, target and winning aim, however the yard is flipped or turned. The
-*cap* is the sheets divided by the aims, rounded up, plus one, so it's 7 for 30 sheets with five aims. No
-letter wins on more sheets than that, and nor does the aim that's strictly the farthest from the blockers.
+## Give a hint
 
-Without `--on-grid`, the usual yard fills every set. Yards up to about 10 by 10 or 8 by 11 may have too
-few layouts for a large one.
-
-## Hints
-
-`--hint` adds a line to a sheet's instructions, and `--hint` to every footer. The puzzles, the letters and
-the sheet numbers stay the same, so hinted sheets are marked from the same answers.
+Add `--hint` for pupils who need a start. It puts a line like this one under a sheet's instructions:
 
     Hint: the first bounce is on the top wall.
 
+The line covers nothing and moves nothing, and the only other change is that every footer says `--hint`. The
+puzzles, the letters and the sheet numbers stay the same, so you mark hinted sheets from the same answers.
+
 To make a hinted copy of a set that's already printed, copy the options from the footer of its
-`answers.svg`, add `--hint`, and put a new folder in place of FOLDER. If the footer is
+`answers.svg`, add `--hint`, and put a new folder in place of FOLDER. The set above has this footer:
 
-    bank-shot --seed 7 --bounces 2 --aims 5 --width 12 --height 10 --set 30 --dir FOLDER
+    bank-shot --seed 7 --bounces 1 --aims 5 --width 12 --height 10 --set 30 --up-to 3 --dir FOLDER
 
-then run this, and print `helped/sheets.html`, or just the sheets that you need:
+So run this, and print `helped/sheets.html`, or just the sheets that you need:
 
-    tmp/main --seed 7 --bounces 2 --aims 5 --width 12 --height 10 --set 30 --dir helped --hint
+    tmp/main --seed 7 --bounces 1 --aims 5 --width 12 --height 10 --set 30 --up-to 3 --dir helped --hint
 
 A sheet's own footer, with `--hint`, makes a hinted copy of that one puzzle, without its number.
 
@@ -101,13 +88,62 @@ one aim is alone, or pupils could learn that a wider hint means that aim. A hint
 walls: with one aim on each, it says `top or right` or else `bottom or left`. NOTES.md has the exact rule.
 
 Hints work best with many aims. In seeds 0 to 999 of the usual yard, counted once, 49% named a single wall
-with five aims, and 72% with eight. With two or three aims, a hint rules none out.
+with five aims, and 72% with eight. A hint may rule out no aim, and with two or three aims it never rules
+one out.
+
+## Options
+
+| Option | What it does | Without it |
+|-|-|-|
+| `--out FILE` | Saves the puzzle in this file. | The SVG goes to standard output. |
+| `--key FILE` | Saves the key in this file. | There's no key. |
+| `--bounces N` | Sets the number of bounces, from 1 to 5. | There are 2. |
+| `--aims N` | Sets the number of aims, from 2 to 8. | There are 5. |
+| `--width N`, `--height N` | Set the yard's sides, from 8 to 16 squares. | The yard is the usual one, 12 by 10. |
+| `--on-grid` | Makes every shot bounce only where grid lines cross. | A shot may bounce between them. |
+| `--hint` | Says on the sheet which wall the first bounce is on. | There's no hint. |
+| `--seed N` | Makes the same puzzle or set again. | It makes a new one. |
+| `--set N` | Makes a class set of 2 to 40 puzzles. | It makes one puzzle. |
+| `--dir FOLDER` | Saves the set in this new or empty folder. | A set can't be made. |
+| `--up-to B` | Has the set rise from `--bounces` to B, which is at most 5. | The set has one level. |
+
+`--set` needs `--dir`, and doesn't go with `--out` or `--key`. For example, this makes one hard puzzle:
+
+    tmp/main --seed 7 --bounces 4 --aims 8 --width 16 --height 12 > hard.svg
+
+## If something goes wrong
+
+**It finds no fair layout, or too few.** It writes nothing, and exits with 1. Try another seed, or the easier
+options that it suggests. Without `--on-grid`, the usual yard fills every set, but yards up to about 10 by 10
+or 8 by 11 may have too few layouts for a large one. With `--on-grid`, see the next section.
+
+**It refuses an option or a folder.** It exits with 2 for a wrong option, or for a folder that isn't empty. A
+hidden file counts. If you stop a set with Ctrl-C while it's being saved, that can leave a hidden file whose
+name ends in `.saving~`, so the folder looks empty and is still refused. Delete that file, or choose a new
+folder. Of two runs that race for one folder, one saves its set, and the other is refused and changes nothing.
+
+**It can't save a set.** It says that the set is incomplete, and exits with 3. Empty the folder, and run the
+command again. If only the levels can't be printed, it says that the set is saved, and exits with 0.
+
+**It can't write a puzzle or its key.** It exits with 3, and both files stay as they were, or absent if they
+were absent. That has limits, and after one of these, check that the two pages' footers match:
+
+- A page that was already printed, to a pipe, a terminal or a file named with `>`, can't be taken back.
+- A run that's killed, or loses power, may have replaced only one of the files.
+- Two runs at once with the same files may leave one's puzzle beside the other's key.
+- If a save fails at its very last step, what was replaced is put back as a copy. Should that fail too,
+  the message says `can't put a file back as it was`.
+
+**Its output goes to a pipe that has closed.** It ends quietly with 141. If it was making a set, the set is saved.
 
 ## Which yards suit `--on-grid`
 
-The usual 12 by 10 does. So does any yard with a side of 16, or with a side of 12 unless the other is 11.
-Sides of 11 and 13 are the worst. With five aims, this is the highest `--up-to` for a set of eight sheets
-a level, from `--bounces 1`. Each was tried with 40 seeds.
+The usual 12 by 10 yard suits it. With five aims, that yard always has a single puzzle, and fills every set of
+up to eight sheets a level. Any yard with a side of 16 suits it too, and so does one with a side of 12, unless
+the other is 11. Sides of 11 and 13 are the worst.
+
+For each width and height, this table gives the highest `--up-to` for a set with five aims and eight sheets a
+level, from `--bounces 1`. Each was tried with 40 seeds.
 
 | | 8 | 9 | 10 | 11 | 12 | 13 | 14 | 15 | 16 |
 |-|-|-|-|-|-|-|-|-|-|
@@ -121,16 +157,36 @@ a level, from `--bounces 1`. Each was tried with 40 seeds.
 | **15** | 5 | 5 | 5 | 4 | 5 | 4 | 5 | 4 | 5 |
 | **16** | 5 | 5 | 5 | 5 | 5 | 5 | 5 | 5 | 5 |
 
+A seed can miss a set that the table allows. If yours does, try another. For example, `--seed 5007` misses the
+set of 40 in the 11 by 14 yard, and `--seed 5008` finds it.
+
 A single puzzle with five aims works in every yard but these, either way round, which have no layout:
 
-- At three bounces or more: 11 by 11, 11 by 13 and 13 by 13.
-- At five: 8 by 11, 9 by 9, 9 by 10, 9 by 11, 10 by 11 and 15 by 15.
+- At three bounces or more, 11 by 11, 11 by 13 and 13 by 13 have none.
+- At five bounces, 8 by 11, 9 by 9, 9 by 10, 9 by 11, 10 by 11 and 15 by 15 have none either.
 
 More aims rule out more yards, but one or two bounces always work.
 
 ## Guessing
 
-This is about single puzzles without `--on-grid` or `--hint`. A set has its caps.
+A pupil can do better than luck without a ruler, so ask to see the path as well as the letter.
+
+### In a class set
+
+A set's cap is its sheets divided by the aims, rounded up, plus one, so it's 7 for 30 sheets with five aims. No
+letter wins on more sheets than that, and nor does the aim that's strictly the farthest from the blockers.
+
+Apart from the letters, the cap covers that one guess only. In one-bounce sets, the aim nearest the target wins
+about 35% of sheets, against 20% by luck.
+
+The cap doesn't allow for hints. In one-bounce sets with hints, picking the farthest from the blockers of the
+aims that the hint leaves wins about 53% of sheets, against 40% by luck.
+
+Those figures were counted once, in sets of 30 with five aims and seeds 0 to 99, and no test repeats them.
+
+### In single puzzles
+
+These figures are for puzzles without `--on-grid` or `--hint`.
 
 With the default options, each letter is the answer about as often as any other. That isn't so with
 all options, least of all with many aims in a small yard. Every combination was tried once with seeds
@@ -151,10 +207,12 @@ also have few layouts, so different seeds often make the same puzzle. These were
 
 ## What's proved
 
+A proof covers every input, while a test tries only some. Stet's compiler checks the proofs.
+
 A run makes one puzzle or one set, from the options that you gave. A sheet and its key are drawn from that
 same puzzle, or in a set, from the puzzle with their number. These rules hold for every puzzle.
 
-The layout:
+This is proved of the layout:
 
 - It has the yard, the number of bounces and the number of aims that were asked for.
 - The shooter and the marbles' centers are at least a square from the walls, and no two of them are on
@@ -164,7 +222,7 @@ The layout:
   a corner.
 - At least one wrong aim would score if the blockers were taken away.
 
-Each shot:
+This is proved of each shot:
 
 - It leaves the shooter, first meets a wall at its aim, stays in the yard, and leaves each wall at the
   angle at which it came in.
@@ -181,7 +239,7 @@ Each shot:
 - With `--on-grid`, it makes all of the stated number of bounces where grid lines cross, even past the
   marble that stops it.
 
-A hint:
+This is proved of a hint:
 
 - It's true: the winning aim, which is the first bounce, is on a wall that it names.
 - It leaves a choice: at least one wrong aim is on a named wall too.
@@ -198,7 +256,7 @@ That a sheet's hint follows this rule is only tested: the proofs would allow a h
 than it needs to, up to three. It's also only tested which pair is named when each wall has one aim, that
 `--hint` puts the line on the sheet, and how it's worded.
 
-A set:
+This is proved of a set:
 
 - It has as many sheets as were asked for, rising through the levels, which are shared out as said above.
 - Each of its puzzles can be made again alone, from the options chosen for its sheet's and key's footers.
@@ -220,13 +278,13 @@ Two gaps apply to all of these rules:
 
 ## What's only checked or tested
 
-Checked on every run: an overflow in the arithmetic would stop the program.
+The arithmetic is checked on every run, so an overflow would stop the program.
 
-Checked by the compiler, from the limits in package.stet: the code that draws the puzzle page can't call
+The compiler checks the limits in package.stet. By those, the code that draws the puzzle page can't call
 the code that follows a shot, finds the answer or chooses a hint, and only main can draw a fresh seed or
 read the clock.
 
-Only tested:
+The rest is only tested:
 
 - **Both pages.** test/solve.py measures 375 puzzles, 60 on the grid and 105 with hints, from their SVG,
   and solves them with its own exact arithmetic. It checks each sheet's walls, grid, letters,
@@ -241,13 +299,13 @@ Only tested:
 - **That the search succeeds, and that a seed keeps its puzzle.** test/every_recipe.py makes one puzzle
   for each of the 2,835 combinations of options, and checks that none has changed.
 - **Saving, and the exit codes.** test/outputs.py checks that neither page is lost under the other, with
-  links and redirections. Off the grid, no options are known that make a single puzzle's search give up,
-  so that test of exit code 1 allows it one attempt in place of 5,000.
+  links, pipes and redirections. Off the grid, no options are known that make a single puzzle's search give
+  up, so the test of exit code 1 there allows it one attempt in place of 5,000.
 - **That a run saves both pages or neither.** A simulated disk fails at each step in turn, and
   test/lost_pages.py loses each page to real size limits, missing folders and closed pipes.
-- **A set's files.** test/sets.py solves every sheet of eight sets, compares its key and its row in the list
-  of answers, checks the repeats and the caps from the pictures, and runs each set's and sheet's footer.
-  It also tries failures, their times, and several runs into one folder.
+- **A set's files.** test/sets.py makes sets of several kinds and solves every sheet. It compares each sheet's
+  key and its row in the list of answers, checks the repeats and the caps from the pictures, and runs each
+  set's and sheet's footer. It also tries failures, their times, and several runs into one folder.
 - **Printing.** test/printing.py prints `sheets.html` and each kind of single page to PDF from Chromium, if
   that's installed, and measures the pages. No other browser was tried, and no real printer.
 - **That a set is found, and that a seed keeps its set.** test/every_set.py makes the largest set for each
@@ -259,3 +317,4 @@ Only tested:
 - **How often each letter wins,** as far as Guessing says.
 
 `stet prove` checks the proofs, and `stet test --scripts` runs the tests. The scripts need python3.
+AGENTS.md says where things are in the code, and NOTES.md has the rules that a change has to keep.
